@@ -1,0 +1,50 @@
+// walk-your-part SCENE
+//
+// Reads a scene file, and rehearses it on the terminal until the actor quits.
+import cli
+import io
+import screen_io { ScreenIo }
+import system
+import terminal
+import extra/term_ui as ui
+import ./scene { Scene }
+import ./scene_file
+import ./view
+
+// Walks you through your moves in the scene that's set down in the text file SCENE.
+data Options { file: cli.File }
+
+Options is cli.Cli { file as "SCENE" }
+
+// How long the program has to finish after a signal such as SIGTERM.
+const time_to_stop = 5s
+
+// Takes over the terminal, runs the view until it ends, and then puts the terminal back.
+fn run_on_screen(scene: Scene) -> ui.Ending {
+  (ending, received) = terminal.full_screen(time_to_stop, screen => with ScreenIo = screen.io() {
+    ui.run_without_undo((edit provider) => with ui.View = edit provider { view.show(scene) })
+  })
+
+  // If a signal stopped the program, it exits by that signal once main has returned.
+  if received is some(signal) { Signals.exit_with_signal(signal) }
+  ending
+}
+
+fn report_mistake(mistake: scene_file.Mistake) -> u8 {
+  place = if mistake.line_number is some(number) { "line {number}: " } else { "" }
+  io.report(1, "walk-your-part: {system.unquoted_line(place + mistake.message)}")
+}
+
+fn main() -> u8 {
+  options = cli.read<Options>("walk-your-part") catch e { return cli.report(e) }
+  text = io.read_text(options.file.path()) catch e { return io.report(1, "walk-your-part: {e}") }
+  scene = scene_file.read(text) catch e { return report_mistake(e) }
+  ending = run_on_screen(scene) catch e {
+    return io.report(1, "walk-your-part: can't use the terminal: {e}")
+  }
+
+  match ending {
+    :quit => 0
+    :interrupted => 130  // as a shell reports Ctrl-C
+  }
+}

@@ -1,0 +1,7 @@
+#!/usr/bin/env python3
+"""Types into the built program, $PROGRAM, on a pseudo-terminal, and checks what it draws."""
+from keyboard import Terminal
+
+terminal = Terminal("title Study\n|...\n")
+terminal.wait_for("Study")
+terminal.quit()
