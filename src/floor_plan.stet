@@ -1,5 +1,6 @@
-// Draws the stage from above, with the audience at the bottom.
-import extra/tui { Frame, Style }
+// Draws the stage from above, with whoever is on it.
+import unicode
+import extra/tui { Color, Frame, Style }
 import ./scene { Scene }
 import ./square { Square, column_name }
 import ./stage { Tile }
@@ -10,22 +11,84 @@ const square_width = 3
 const margin = 4
 
 const faint = Style { dim: true }
+const role_colors: List<Color> = [:cyan, :magenta, :green, :blue]
 
 // How one square is drawn.
-data Look { text: Text, style: Style = Style {} }
+pub data Look { text: Text, style: Style = Style {} }
 
-pub fn draw(edit frame: Frame, scene: Scene) {
-  for column in 0..scene.stage.columns {
-    frame.put(margin + column * square_width, 0, " {column_name(column)}", faint)
+// What's on the stage at one moment. `figures` has a square for each role.
+pub data Picture { figures: List<Square>, you: Size }
+
+// The columns and rows of squares that hold the set and every seat.
+fn extent(scene: Scene) -> (Int, Int) {
+  var columns: Int = scene.stage.columns, rows: Int = scene.stage.rows
+  for seat in scene.seats {
+    columns = max(columns, seat.square.column + 1)
+    rows = max(rows, seat.square.row + 1)
   }
 
-  for row in 0..scene.stage.rows {
-    frame.put(0, 1 + row, "{row + 1}".pad_start(margin - 1), faint)
-    for column in 0..scene.stage.columns {
-      look = tile_look(scene.stage.tile(Square { column, row }))
-      frame.put(margin + column * square_width, 1 + row, look.text, look.style)
+  (columns, rows)
+}
+
+// The columns or rows to draw when there's room for `room` of `count`. If they don't all fit, the
+// one at `focus` is kept near the middle.
+fn visible(count: Int, room: Int, focus: Int) -> (Int, Int) {
+  first = max(min(focus - room / 2, count - room), 0)
+  (first, min(first + room, count))
+}
+
+pub fn draw(edit frame: Frame, scene: Scene, picture: Picture) {
+  (columns, rows) = extent(scene)
+  focus = picture.figures[picture.you]
+  (left, right) = visible(columns, (frame.columns - margin) / square_width, focus.column)
+  (top, bottom) = visible(rows, frame.rows - 1, focus.row)
+  for column in left..right {
+    frame.put(margin + (column - left) * square_width, 0, " {column_name(column)}", faint)
+  }
+
+  for row in top..bottom {
+    frame.put(0, 1 + row - top, "{row + 1}".pad_start(margin - 1), faint)
+    for column in left..right {
+      look = look_at(scene, picture, Square { column, row })
+      frame.put(margin + (column - left) * square_width, 1 + row - top, look.text, look.style)
     }
   }
+}
+
+fn look_at(scene: Scene, picture: Picture, square: Square) -> Look {
+  if picture.figures[picture.you] == square { return figure(scene, picture.you, is_you: true) }
+  if picture.figures.find(square) is some(role) { return figure(scene, role, is_you: false) }
+  if scene.seats.any(seat => seat.square == square) { return Look { text: "╰─╯" } }
+  tile_look(scene.stage.tile(square))
+}
+
+pub fn figure(scene: Scene, role: Size, is_you: Bool) -> Look {
+  if is_you {
+    return Look { text: "YOU", style: Style { color: :yellow, reverse: true, bold: true } }
+  }
+
+  color = role_colors[role % role_colors.size]
+  Look { text: badge(scene, role), style: Style { color, reverse: true } }
+}
+
+// A role's short name, or its number in the cast if another role's name shortens the same way.
+fn badge(scene: Scene, role: Size) -> Text {
+  short = shortened(scene.cast[role].name)
+  is_shared = scene.cast.count(other => shortened(other.name) == short) > 1
+  text = if is_shared { "{role + 1}" } else { short }
+  spare = max(square_width - tui.display_width(text), 0)
+  " ".repeat(spare / 2) + text + " ".repeat(spare - spare / 2)
+}
+
+// The start of a name's last word, since the first is often a title such as "Mrs".
+fn shortened(name: Str) -> Text {
+  var short = ""
+  for letter in unicode.graphemes(name.cut_last(' ').1 else name) {
+    if tui.display_width(short + letter) > square_width { break }
+    short.add(letter)
+  }
+
+  short
 }
 
 fn tile_look(tile: Tile) -> Look {

@@ -1,12 +1,20 @@
 // Reads a scene from its text file. README.md describes the format.
 import unicode
-import ./scene { Scene }
+import ./scene { Role, Scene, Spot }
+import ./square { Square }
 import ./stage { Tile }
 
 // Something in the file that stops it from being rehearsed.
 pub data Mistake { line_number: Int?, message: Text }
 
-type Reader { scene: Scene = Scene {}, line_number: Int = 0 }
+// The names are kept by `unicode.name_key`, so that case doesn't matter.
+type Reader {
+  scene: Scene = Scene {},
+  line_number: Int = 0,
+  seats: Set<Text> = Set(),
+  places: Map<Text, Square> = Map(),
+  roles: Map<Text, Size> = Map(),
+}
 
 pub fn read(text: Str) -> Scene {
   var reader = Reader {}
@@ -16,6 +24,7 @@ pub fn read(text: Str) -> Scene {
   }
 
   if reader.scene.stage.floor.is_empty() { fail lacking("no set with a floor to walk on") }
+  if reader.scene.cast.is_empty() { fail lacking("no roles") }
   reader.scene
 }
 
@@ -33,11 +42,18 @@ fn Reader.read_line(edit self, line: Str) {
   rest = words[1..].join(" ")
   match words[0].lower_ascii() {
     "title" => @scene.title = rest
+    "seat" => @read_seat(rest)
+    "place" => @read_place(rest)
+    "role" => @read_role(rest)
     else => fail @mistake("a line can't begin with \"{words[0]}\"")
   }
 }
 
 fn Reader.read_row(edit self, drawing: Str) {
+  if not (@seats.is_empty() and @places.is_empty() and @roles.is_empty()) {
+    fail @mistake("draw the whole set before any seat, place or role")
+  }
+
   var tiles = List<Tile>()
   for symbol in unicode.nfc(drawing).chars {
     tile = Tile.drawn_as(symbol)
@@ -46,4 +62,53 @@ fn Reader.read_row(edit self, drawing: Str) {
   }
 
   @scene.stage.add_row(tiles)
+}
+
+fn Reader.read_seat(edit self, rest: Str) {
+  (name, some(square_name)) =
+    rest.cut_last_text(" at ") else fail @mistake("write a seat like this: seat front row at C9")
+  square = @square(square_name)
+  if @scene.stage.tile(square) is not :outside {
+    fail @mistake("a seat belongs off the set, and {square.name()} is on it")
+  }
+
+  if not @seats.add(unicode.name_key(name)) { fail @taken("seat", name) }
+  @scene.seats.push(Spot { name, square })
+}
+
+fn Reader.read_place(edit self, rest: Str) {
+  (name, some(square_name)) =
+    rest.cut_last_text(" at ") else fail @mistake("write a place like this: place door at C1")
+  square = @standing_room(square_name)
+  if @places.has(unicode.name_key(name)) { fail @taken("place", name) }
+  @places[unicode.name_key(name)] = square
+  @scene.places.push(Spot { name, square })
+}
+
+fn Reader.read_role(edit self, rest: Str) {
+  (name, some(position)) =
+    rest.cut_text(" at ") else fail @mistake("write a role like this: role Nora at C4")
+  start = @standing_room(position)
+  if @roles.has(unicode.name_key(name)) { fail @taken("role", name) }
+  @roles[unicode.name_key(name)] = @scene.cast.size
+  @scene.cast.push(Role { name, start })
+}
+
+fn Reader.taken(self, kind: Str, name: Str) -> Mistake {
+  @mistake("there's already a {kind} called \"{name}\"")
+}
+
+fn Reader.square(self, name: Str) -> Square {
+  @places.get(unicode.name_key(name))
+    else Square.from_name(name)
+    else fail @mistake("\"{name}\" is neither a square, such as C4, nor a place named above")
+}
+
+fn Reader.standing_room(self, name: Str) -> Square {
+  square = @square(name)
+  if not @scene.stage.floor.has(square) {
+    fail @mistake("there's no floor to stand on at {square.name()}")
+  }
+
+  square
 }

@@ -12,7 +12,7 @@ fn mistake_in(text: Str) -> Text {
 }
 
 test "a set is read from its drawing" {
-  scene = read("# A comment\r\nTitle  The   Will\r\n\r\n  |#.T|\r\n  | ...\r\n")
+  scene = read("# A comment\r\nTitle  The   Will\r\n\r\n  |#.T|\r\n  | ...\r\nrole Nora at B1")
   expect scene.title == "The Will"
   expect (scene.stage.columns, scene.stage.rows) == (4, 2)
   expect ["A1", "B1", "C1", "D1", "A2", "D2"].map(name => scene.stage.tile(at(name)))
@@ -25,5 +25,39 @@ test "a mistake in the set is reported with its line" {
   expect mistake_in("|..\nexit left") == "2: a line can't begin with \"exit\""
   expect mistake_in(each("", "|##|")) == "the scene has no set with a floor to walk on"
 }
+
+test "seats, places and roles are read" {
+  scene = read("""
+    |...
+    seat Back row at B9
+    place chair at desk at c1
+    role Mrs  Pym at Chair at Desk
+    role Émile at A1
+    """)
+  expect scene.seats == [Spot { name: "Back row", square: at("B9") }]
+  expect scene.places == [Spot { name: "chair at desk", square: at("C1") }]
+  expect scene.cast
+    == [Role { name: "Mrs Pym", start: at("C1") }, Role { name: "Émile", start: at("A1") }]
+}
+
+test "a mistake in a seat, a place or a role is reported with its line" {
+  (line, message) = each(
+    ("seat B9", "write a seat like this: seat front row at C9"),
+    ("seat box at B1", "a seat belongs off the set, and B1 is on it"),
+    ("seat STALLS at B9", "there's already a seat called \"STALLS\""),
+    ("place at A1", "write a place like this: place door at C1"),
+    ("place desk at C1", "there's no floor to stand on at C1"),
+    ("place Door at B1", "there's already a place called \"Door\""),
+    ("role Ben", "write a role like this: role Nora at C4"),
+    ("role Ben at A2", "there's no floor to stand on at A2"),
+    ("role Ben at sofa", "\"sofa\" is neither a square, such as C4, nor a place named above"),
+    ("role ann at B1", "there's already a role called \"ann\""),
+    ("|...", "draw the whole set before any seat, place or role"),
+  )
+  opening = "|..T\nseat stalls at A3\nplace door at A1\nrole Ann at door\n"
+  expect mistake_in(opening + line) == "5: {message}"
+}
+
+test "a scene needs a cast" { expect mistake_in("|..") == "the scene has no roles" }
 
 test "any text is read or refused" (text: Text) { _ = mistake_in(text) }

@@ -1,0 +1,26 @@
+import ./scene_file
+
+// The scene's opening positions, as the first role sees them.
+fn drawn(text: Str, size: (Int, Int)) -> List<Text> {
+  scene = scene_file.read(text)
+  var frame = Frame.new(size)
+  draw(edit frame, scene, Picture { figures: scene.cast.map(role => role.start), you: 0 })
+  frame.text().lines().map(line => copy line.trim_end())
+}
+
+test "the set, the cast and the seats are drawn" {
+  scene = "|#.T\n|...\nseat stalls at B3\nrole Ann at A2\nrole Mrs Pym at C2"
+  expect drawn(scene, (20, 4)) == ["     A  B  C", "  1 ███ · ░T░", "  2 YOU · Pym", "  3    ╰─╯"]
+}
+
+test "roles whose names shorten alike are told apart by number" {
+  scene = "|....\nrole Ann at A1\nrole Mr Pym at B1\nrole Mrs Pym at C1\nrole 花子 at D1"
+  expect drawn(scene, (20, 2))[1] == "  1 YOU 2  3 花"
+}
+
+test "a stage that doesn't fit is shown around her" {
+  scene = "|{".".repeat(40)}\n".repeat(40) + "seat gallery at A999999999999\nrole Ann at AA30"
+  expect drawn(scene, (13, 4)) == ["     Z  AA AB", " 29  ·  ·  ·", " 30  · YOU ·", " 31  ·  ·  ·"]
+}
+
+test "any size of screen will do" { _ = drawn("|...\nrole Ann at C1", (each(0..12), each(0..4))) }
