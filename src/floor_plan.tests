@@ -2,7 +2,7 @@ import ./scene_file
 
 // The scene's opening positions, as the first role sees them.
 fn drawn(text: Str, size: (Int, Int)) -> List<Text> {
-  scene = scene_file.read(text)
+  scene = scene_file.read("{text}\ncue 1 (Dawn)")
   var frame = Frame.new(size)
   draw(edit frame, scene, Picture { figures: scene.cast.map(role => role.start), you: 0 })
   frame.text().lines().map(line => copy line.trim_end())

@@ -3,7 +3,7 @@ import sockets { FakeSignals }
 import system { FakeDisk, FakeEnv, FakeLog, FakeStdin, FakeStdout }
 import unix { FakeTerminal }
 
-const small_scene = "title Study\n|...\nrole Ann at A1\n"
+const small_scene = "title Study\n|...\nrole Ann at A1\ncue 1 (Dawn)"
 
 fn disk_with_scene() -> FakeDisk {
   var disk = FakeDisk.new()

@@ -8,10 +8,26 @@ pub data Spot { name: Text, square: Square }
 // Other code knows a role by its position in the cast.
 pub data Role { name: Text, start: Square }
 
+pub type Steps = Size where it >= 1
+
+// A line, or a stage direction if nobody speaks. It lasts `steps` steps, and after the last of them
+// each role is due on its square in `marks`.
+pub data Cue { line_number: Int, speaker: Size?, words: Text, steps: Steps, marks: List<Square> }
+
+// A run of cues that's practised as one.
+pub data Passage { title: Text, cues: List<Cue> }
+
 pub data Scene {
   title: Text = "Untitled scene",
   stage: Stage = Stage.new(),
   seats: List<Spot> = [],
   places: List<Spot> = [],
   cast: List<Role> = [],
+  passages: List<Passage> = [],
+}
+
+// Returns "door (C1)" for a square that has a name, and "C1" for any other.
+pub fn Scene.describe(self, square: Square) -> Text {
+  place = @places.first_where(place => place.square == square) else return square.name()
+  "{place.name} ({square.name()})"
 }

@@ -1,6 +1,6 @@
 // Reads a scene from its text file. README.md describes the format.
 import unicode
-import ./scene { Role, Scene, Spot }
+import ./scene { Cue, Passage, Role, Scene, Spot, Steps }
 import ./square { Square }
 import ./stage { Tile }
 
@@ -14,7 +14,11 @@ type Reader {
   seats: Set<Text> = Set(),
   places: Map<Text, Square> = Map(),
   roles: Map<Text, Size> = Map(),
+  positions: List<Square> = [],  // where each role is after the moves that have been read
+  moved: Set<Size> = Set(),      // the roles with a move in the latest cue
 }
+
+const cue_example = "write a cue with its steps, like this: cue 4 Nora: Hello, or cue 2 (A knock)"
 
 pub fn read(text: Str) -> Scene {
   var reader = Reader {}
@@ -25,6 +29,11 @@ pub fn read(text: Str) -> Scene {
 
   if reader.scene.stage.floor.is_empty() { fail lacking("no set with a floor to walk on") }
   if reader.scene.cast.is_empty() { fail lacking("no roles") }
+  if reader.scene.passages.is_empty() { fail lacking("no cues") }
+  if reader.scene.passages.first_where(passage => passage.cues.is_empty()) is some(empty) {
+    fail lacking("no cues in the passage \"{empty.title}\"")
+  }
+
   reader.scene
 }
 
@@ -45,6 +54,9 @@ fn Reader.read_line(edit self, line: Str) {
     "seat" => @read_seat(rest)
     "place" => @read_place(rest)
     "role" => @read_role(rest)
+    "passage" => @read_passage(rest)
+    "cue" => @read_cue(rest)
+    "move" => @read_move(rest)
     else => fail @mistake("a line can't begin with \"{words[0]}\"")
   }
 }
@@ -86,13 +98,69 @@ fn Reader.read_place(edit self, rest: Str) {
 }
 
 fn Reader.read_role(edit self, rest: Str) {
+  if not @scene.passages.is_empty() { fail @mistake("list every role before any passage or cue") }
   (name, some(position)) =
     rest.cut_text(" at ") else fail @mistake("write a role like this: role Nora at C4")
   start = @standing_room(position)
   if @roles.has(unicode.name_key(name)) { fail @taken("role", name) }
   @roles[unicode.name_key(name)] = @scene.cast.size
   @scene.cast.push(Role { name, start })
+  @positions.push(start)
 }
+
+fn Reader.read_passage(edit self, title: Str) {
+  if title.is_empty() {
+    fail @mistake("write a passage like this: passage The quarrel")
+  }
+
+  @scene.passages.push(Passage { title, cues: [] })
+}
+
+fn Reader.read_cue(edit self, rest: Str) {
+  (count, some(line)) = rest.cut(' ') else fail @mistake(cue_example)
+  number = count.parse_digits(10) else fail @mistake(cue_example)
+  steps = Steps.of(number) else fail @mistake("a cue can't last {number} steps")
+  (speaker, words) = @speech(line)
+  cue = Cue { line_number: @line_number, speaker, words, steps, marks: @positions }
+  if @scene.passages.is_empty() { @read_passage("Opening") }
+  @scene.passages[@scene.passages.size - 1].cues.push(cue)
+  @moved.clear()
+}
+
+fn Reader.speech(self, line: Str) -> (Size?, Text) {
+  if line.starts_with("(") { return (none, line) }
+  (name, some(words)) = line.cut(':') else fail @mistake(cue_example)
+  speaker = @roles.get(unicode.name_key(name)) else fail @not_in_cast(name.trim())
+  (speaker, words.trim())
+}
+
+fn Reader.read_move(edit self, rest: Str) {
+  if @scene.passages.last()?.cues.last() is none { fail @mistake("a move belongs under a cue") }
+  (role, destination) = @mover(rest)
+  mark = @standing_room(destination)
+  if not @moved.add(role) {
+    fail @mistake("{@scene.cast[role].name} already has a move on this cue")
+  }
+
+  @positions[role] = mark
+  edit cues = @scene.passages[@scene.passages.size - 1].cues
+  cues[cues.size - 1].marks[role] = mark
+}
+
+// Splits "Nora to door" into the role and where it goes. Either name may hold a "to" of its own.
+fn Reader.mover(self, rest: Str) -> (Size, Text) {
+  parts = rest.split_text(" to ")
+  if parts.size < 2 { fail @mistake("write a move like this: move Nora to C4") }
+  for at in reverse 1..parts.size {
+    if @roles.get(unicode.name_key(parts[..at].join(" to "))) is some(role) {
+      return (role, parts[at..].join(" to "))
+    }
+  }
+
+  fail @not_in_cast(parts[0])
+}
+
+fn Reader.not_in_cast(self, name: Str) -> Mistake { @mistake("there's no role called \"{name}\"") }
 
 fn Reader.taken(self, kind: Str, name: Str) -> Mistake {
   @mistake("there's already a {kind} called \"{name}\"")

@@ -12,7 +12,9 @@ fn mistake_in(text: Str) -> Text {
 }
 
 test "a set is read from its drawing" {
-  scene = read("# A comment\r\nTitle  The   Will\r\n\r\n  |#.T|\r\n  | ...\r\nrole Nora at B1")
+  scene = read(
+    "# A comment\r\nTitle  The   Will\r\n\r\n  |#.T|\r\n  | ...\r\nrole Nora at B1\ncue 1 (Dawn)"
+  )
   expect scene.title == "The Will"
   expect (scene.stage.columns, scene.stage.rows) == (4, 2)
   expect ["A1", "B1", "C1", "D1", "A2", "D2"].map(name => scene.stage.tile(at(name)))
@@ -33,6 +35,7 @@ test "seats, places and roles are read" {
     place chair at desk at c1
     role Mrs  Pym at Chair at Desk
     role Émile at A1
+    cue 1 (Dawn)
     """)
   expect scene.seats == [Spot { name: "Back row", square: at("B9") }]
   expect scene.places == [Spot { name: "chair at desk", square: at("C1") }]
@@ -59,5 +62,64 @@ test "a mistake in a seat, a place or a role is reported with its line" {
 }
 
 test "a scene needs a cast" { expect mistake_in("|..") == "the scene has no roles" }
+
+const two_roles = "|....\nplace door to hall at D1\nrole Ann at A1\nrole Maid to Ann at B1\n"
+
+test "each cue has everyone's mark, and those with no move stay where they were" {
+  scene = read(
+    two_roles + """
+      cue 2 ann: Note this: go to the door.
+        move Maid to Ann to door to hall
+      passage Later
+      cue 1 (A knock: twice)
+        move Ann to B1
+      """
+  )
+  expect scene.passages.map(passage => passage.title) == ["Opening", "Later"]
+  expect scene.passages.flat_map(passage => passage.cues) == [
+    Cue {
+      line_number: 5,
+      speaker: 0,
+      words: "Note this: go to the door.",
+      steps: 2,
+      marks: [at("A1"), at("D1")],
+    },
+    Cue {
+      line_number: 8,
+      speaker: none,
+      words: "(A knock: twice)",
+      steps: 1,
+      marks: [at("B1"), at("D1")],
+    },
+  ]
+  expect scene.describe(at("D1")) == "door to hall (D1)" and scene.describe(at("A1")) == "A1"
+}
+
+test "a mistake in a cue or a move is reported with its line" {
+  (line, message) = each(
+    ("cue Ann: Hello", cue_example),
+    ("cue -1 Ann: Hello", cue_example),
+    ("cue 3 Hello", cue_example),
+    ("cue 3", cue_example),
+    ("cue 0 Ann: Hello", "a cue can't last 0 steps"),
+    ("cue 3 Ben: Hello", "there's no role called \"Ben\""),
+    ("move Ann", "write a move like this: move Nora to C4"),
+    ("move Ben to C1", "there's no role called \"Ben\""),
+    ("move Maid to Ann to E1", "there's no floor to stand on at E1"),
+    ("move ann to D1", "Ann already has a move on this cue"),
+    ("role Ben at D1", "list every role before any passage or cue"),
+    ("passage", "write a passage like this: passage The quarrel"),
+  )
+  expect mistake_in(two_roles + "cue 2 Ann: Well.\nmove Ann to C1\n" + line) == "7: {message}"
+}
+
+test "a move needs a cue, and so does each passage" {
+  expect mistake_in(two_roles + "move Ann to C1") == "5: a move belongs under a cue"
+  expect mistake_in(two_roles + "cue 1 (Dawn)\npassage Two\nmove Ann to C1")
+    == "7: a move belongs under a cue"
+  expect mistake_in(two_roles) == "the scene has no cues"
+  expect mistake_in(two_roles + "passage One\npassage Two\ncue 1 (Dawn)")
+    == "the scene has no cues in the passage \"One\""
+}
 
 test "any text is read or refused" (text: Text) { _ = mistake_in(text) }
