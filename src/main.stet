@@ -7,7 +7,8 @@ import screen_io { ScreenIo }
 import system
 import terminal
 import extra/term_ui as ui
-import ./scene { Scene }
+import ./app { App }
+import ./plan { Plan }
 import ./scene_file
 import ./view
 
@@ -20,9 +21,11 @@ Options is cli.Cli { file as "SCENE" }
 const time_to_stop = 5s
 
 // Takes over the terminal, runs the view until it ends, and then puts the terminal back.
-fn run_on_screen(scene: Scene) -> ui.Ending {
+fn run_on_screen(plan: Plan, edit app: App) -> ui.Ending {
   (ending, received) = terminal.full_screen(time_to_stop, screen => with ScreenIo = screen.io() {
-    ui.run_without_undo((edit provider) => with ui.View = edit provider { view.show(scene) })
+    ui.run(edit app, (edit draft, edit provider) => with ui.View = edit provider {
+      view.show(plan, edit draft)
+    })
   })
 
   // If a signal stopped the program, it exits by that signal once main has returned.
@@ -38,8 +41,9 @@ fn report_mistake(mistake: scene_file.Mistake) -> u8 {
 fn main() -> u8 {
   options = cli.read<Options>("walk-your-part") catch e { return cli.report(e) }
   text = io.read_text(options.file.path()) catch e { return io.report(1, "walk-your-part: {e}") }
-  scene = scene_file.read(text) catch e { return report_mistake(e) }
-  ending = run_on_screen(scene) catch e {
+  plan = Plan.of(scene_file.read(text)) catch e { return report_mistake(e) }
+  var app = App.new(plan)
+  ending = run_on_screen(plan, edit app) catch e {
     return io.report(1, "walk-your-part: can't use the terminal: {e}")
   }
 

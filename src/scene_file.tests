@@ -1,6 +1,4 @@
-import ./square { Square }
-
-fn at(name: Str) -> Square { Square.from_name(name) else panic("that isn't a square") }
+import ./samples { at }
 
 // Returns what's wrong with a file, after the number of its line.
 fn mistake_in(text: Str) -> Text {

@@ -24,3 +24,21 @@ pub fn Square.from_name(name: Str) -> Square? {
   if column == 0 or row == 0 { return none }
   Square { column: column - 1, row: row - 1 }
 }
+
+// One step's worth of walking, as it looks on the plan.
+pub table Step | columns: Int | rows: Int {
+  stay         | 0            | 0
+  left         | -1           | 0
+  right        | 1            | 0
+  up           | 0            | -1
+  down         | 0            | 1
+}
+
+pub fn Square.after(self, step: Step) -> Square {
+  Square { column: @column + step.columns, row: @row + step.rows }
+}
+
+// The steps between two squares with nothing in the way.
+pub fn Square.steps_to(self, other: Square) -> Int {
+  (@column - other.column).abs() + (@row - other.row).abs()
+}

@@ -1,0 +1,32 @@
+import ./samples { planned }
+import ./scene_file { Mistake }
+
+const study = "|.T..\n|....\n|....\nplace desk at C1\nrole Ann at A1\nrole Ben at A3\n"
+
+fn reported(cues: Str) -> List<Text> {
+  warnings(planned(study + cues)).map(warning => "{warning.line_number}: {warning.message}")
+}
+
+test "a move that just fits isn't reported" {
+  expect reported("cue 4 Ann: Well.\nmove Ann to desk").is_empty()
+}
+
+test "a move that's too long only because of the furniture is reported" {
+  expect reported("cue 3 Ann: Well.\nmove Ann to desk")
+    == ["7: Too long: Ann needs 4 steps from A1 to desk (C1), and has 3. Practice allows 4."]
+}
+
+test "every long move is reported, from where the cue before left that role" {
+  cues = "cue 1 (Dawn)\nmove Ben to B3\npassage Two\ncue 1 (Noon)\nmove Ben to D3\nmove Ann to desk"
+  expect reported(cues) == [
+    "10: Too long: Ann needs 4 steps from A1 to desk (C1), and has 1. Practice allows 4.",
+    "10: Too long: Ben needs 2 steps from B3 to D3, and has 1. Practice allows 4.",
+  ]
+}
+
+test "a mark that can't be reached at all is a mistake in the file" {
+  expect planned("|.#.\nrole Ann at A1\ncue 9 (Dawn)\nmove Ann to C1") fails Mistake {
+    line_number: 3,
+    message: "the set leaves Ann no way to C1",
+  }
+}

@@ -1,0 +1,56 @@
+// How the cast gets through one cue, step by step.
+import ./route { Route, leads, shortest }
+import ./scene { Cue, Steps }
+import ./square { Square }
+import ./stage { Stage }
+
+// `needs` has the fewest steps in which each role could reach its mark. `steps` is how long the cue
+// lasts in practice, which is more than it was allotted only if a move is too long.
+pub type Staging {
+  pub readonly cue: Cue,
+  pub readonly needs: List<Size>,
+  pub readonly steps: Steps,
+  pub readonly routes: List<Route>,
+}
+  claim @routes.size == @cue.marks.size and @needs.size == @cue.marks.size
+  // Everyone has arrived by the cue.
+  claim every role, route in @routes { route.steps() <= @steps and route.end() == @cue.marks[role] }
+
+// The set leaves this role no way to its mark, however many steps it has.
+pub data WalledOff { role: Size }
+
+// Sends each role by a shortest route, from its square in `starts`.
+pub fn Staging.direct(stage: Stage, starts: [Square], cue: Cue) -> Staging {
+  require starts.size == cue.marks.size
+  claim if succeeds { result.cue == cue }
+
+  // A move that isn't called too long really can be walked in its allotted steps.
+  claim if succeeds {
+    every role, route in result.routes {
+      leads(stage, route, starts[role], cue.marks[role])
+        and result.is_too_long(role) == (route.steps() > cue.steps)
+    }
+  }
+
+  claim if succeeds {
+    result.steps == cue.steps or any role in 0..starts.size { result.is_too_long(role) }
+  }
+
+  var routes = List<Route>(), steps = cue.steps
+  for role, start in starts {
+    route = shortest(stage, start, cue.marks[role]) else fail WalledOff { role }
+    steps = max(steps, route.steps())
+    routes.push(route)
+  }
+
+  Staging { cue, needs: routes.map(route => route.steps()), steps, routes }
+}
+
+pub fn Staging.is_too_long(self, role: Size) -> Bool { @needs[role] > @cue.steps }
+
+// Where a role is after `step` steps of this cue.
+pub fn Staging.position(self, role: Size, step: Size) -> Square {
+  claim if step == @steps { result == @cue.marks[role] }
+
+  @routes[role].at(step)
+}
