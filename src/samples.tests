@@ -1,8 +1,24 @@
 // What the tests of several modules share.
 import ./plan { Plan }
 import ./scene_file
-import ./square { Square }
+import ./square { Square, Step }
+import ./walk { Walk }
 
 pub fn at(name: Str) -> Square { Square.from_name(name) else panic("that isn't a square") }
 
 pub fn planned(text: Str) -> Plan { Plan.of(scene_file.read(text)) }
+
+// Walks the first role through the first passage. Each of `<>^v` is a step, and a dot stands still.
+pub fn walked(plan: Plan, steps: Str) -> Walk {
+  var walk = Walk(plan, 0, 0)
+  for symbol in steps.chars { walk.take_step(plan, step_for(symbol)) }
+  walk
+}
+
+table step_for(symbol: Char) -> Step {
+  '<'  => :left
+  '>'  => :right
+  '^'  => :up
+  'v'  => :down
+  else => :stay
+}

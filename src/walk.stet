@@ -1,0 +1,82 @@
+// The actor's way through one passage, and the notes that she's given on it.
+import ./judge { Fault, Stride }
+import ./plan { Plan }
+import ./square { Square, Step }
+import ./staging { Staging }
+
+// All that went wrong on one step, which left her on `square`.
+pub data Note { cue: Size, step: Size, square: Square, faults: List<Fault> }
+
+// `cue` counts the passage's cues that have gone by, and `step` the steps taken toward the next.
+pub type Walk {
+  pub readonly role: Size,
+  pub readonly passage: Size,
+  pub readonly square: Square,
+  pub readonly cue: Size = 0,
+  pub readonly step: Size = 0,
+  pub readonly marks_met: Size = 0,
+  pub readonly notes: List<Note> = [],
+}
+
+// She starts where the director has her as the passage opens.
+pub fn Walk.new(plan: Plan, role: Size, passage: Size) -> Walk {
+  Walk { role, passage, square: plan.passages[passage][0].position(role, 0) }
+}
+
+pub fn Walk.is_over(self, plan: Plan) -> Bool { @cue == plan.passages[@passage].size }
+
+// Takes her step, and the scene advances by one with her.
+pub fn Walk.take_step(edit self, plan: Plan, step: Step) {
+  require @passage < plan.passages.size and @cue < plan.passages[@passage].size
+  spec current = plan.passages[old @passage][old @cue]
+  spec is_cue = old @step + 1 == current.steps
+
+  // A mark is met exactly when she's on it at its cue.
+  claim @marks_met
+    == old @marks_met + if is_cue and @square == current.cue.marks[@role] { 1 } else { 0 }
+  claim (@cue, @step) == if is_cue { (old @cue + 1, 0) } else { (old @cue, old @step + 1) }
+
+  // She moves one square at most, and only onto the floor.
+  claim @square
+    == if plan.scene.stage.floor.has((old @square).after(step)) {
+      (old @square).after(step)
+    } else {
+      old @square
+    }
+
+  // She's given the judge's notes on this step, and no others.
+  claim {
+    due = judge.faults(current, Stride { role: @role, number: old @step + 1, to: @square })
+    note = Note { cue: old @cue, step: old @step + 1, square: @square, faults: due }
+    if due.is_empty() { @notes == old @notes } else { @notes == old @notes + [note] }
+  }
+
+  staging = plan.passages[@passage][@cue]
+  aim = @square.after(step)
+  if plan.scene.stage.floor.has(aim) { @square = aim }
+  @step += 1
+  faults = judge.faults(staging, Stride { role: @role, number: @step, to: @square })
+  if not faults.is_empty() {
+    @notes.push(Note { cue: @cue, step: @step, square: @square, faults })
+  }
+
+  if @step == staging.steps {
+    if not faults.has(:missed_mark) { @marks_met += 1 }
+    @cue += 1
+    @step = 0
+  }
+}
+
+// The cue that's under way, or the last one once the walk is over.
+pub fn Walk.staging(self, plan: Plan) -> read Staging {
+  plan.passages[@passage][if @is_over(plan) { @cue - 1 } else { @cue }]
+}
+
+// Where everyone is: she where she has walked, and the others where the director has them.
+pub fn Walk.figures(self, plan: Plan) -> List<Square> {
+  staging = @staging(plan)
+  step = if @is_over(plan) { staging.steps } else { @step }
+  List.filled_by(staging.routes.size, role => {
+    if role == @role { @square } else { staging.position(role, step) }
+  })
+}
