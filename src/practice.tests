@@ -1,0 +1,25 @@
+test "the scene is walked in order, and then the troublesome passages until they're clean" {
+  var practice = Practice(3), order = List<Size>()
+  for has_notes in [true, false, true, true, false, false] {
+    order.push(practice.queue[0])
+    practice.finish_walk(has_notes)
+  }
+
+  expect order == [0, 1, 2, 0, 2, 0] and practice.queue.is_empty()
+  expect practice.progress.map(progress => progress.walks) == [3, 1, 2]
+  expect practice.progress.all(progress => progress.standing is :learned)
+}
+
+test "a passage that's set aside doesn't come around" {
+  var practice = Practice(2)
+  practice.finish_walk(has_notes: true)
+  practice.set_aside(0)
+  expect practice.queue == [1] and practice.progress[0].standing is :set_aside
+}
+
+test "setting aside a learned passage changes nothing" {
+  var practice = Practice(2)
+  practice.finish_walk(has_notes: false)
+  practice.set_aside(0)
+  expect practice.queue == [1] and practice.progress[0].standing is :learned
+}
