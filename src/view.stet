@@ -1,29 +1,63 @@
 // What the screen shows, and what each key does.
 import extra/term_ui as ui
-import extra/tui { Run, Style }
+import extra/tui { Key, Run, Style }
 import ./app { App }
 import ./floor_plan { Picture }
 import ./plan { Plan }
 import ./report { Warning }
 import ./scene { Scene }
+import ./square { Step }
+import ./staging { Staging }
+import ./walk { Walk }
+import ./wording
 
 const side_width = 26
 
+// A cue with more steps than this isn't given a dot for each.
+const max_dots = 30
+
 const bold = Style { bold: true }
 const faint = Style { dim: true }
+const good = Style { color: :green }
+const bad = Style { color: :red }
 
 // This runs again after every key or timer, so change the state only inside a handler.
 pub fn show(plan: Plan, edit app: App) {
   match app.screen {
-    :report(warnings) => {
-      show_report(plan.scene, warnings)
-      if ui.is_pressed(:enter, help: "go on") { app.go_on() }
-    }
+    :report(warnings) => show_report(plan.scene, warnings)
     :casting => show_casting(plan.scene, edit app)
+    :walking(walk) => show_walk(plan, app, walk)
+    :notes(walk) => show_notes(plan, app, walk)
+    :finished => show_finished(plan.scene, app)
+  }
+
+  handle_keys(plan, edit app)
+  ui.key_help()
+}
+
+fn handle_keys(plan: Plan, edit app: App) {
+  if app.screen is :walking(_) {
+    for step in Step.all {
+      (key, help) = key_for(step)
+      if ui.is_pressed(key, help: help) { app.take_step(plan, step) }
+    }
+  } else if app.screen is not :finished {
+    if ui.is_pressed(:enter, help: "go on") { app.go_on(plan) }
+  }
+
+  if app.screen is :walking(walk) | :notes(walk) and app.practice.queue.has(walk.passage) {
+    if ui.is_pressed(:char('x'), help: "set aside") { app.set_aside(plan) }
   }
 
   if ui.is_pressed(:char('q'), help: "quit") { ui.quit() }
-  ui.key_help()
+}
+
+table key_for(step: Step) -> (Key, Str) {
+  :stay  => (:char(' '), "stand")
+  :left  => (:left, "")
+  :right => (:right, "")
+  :up    => (:up, "")
+  :down  => (:down, "")
 }
 
 fn show_report(scene: Scene, warnings: [Warning]) {
@@ -54,5 +88,102 @@ fn show_casting(scene: Scene, edit app: App) {
 fn show_stage(scene: Scene, title: Str, picture: Picture) {
   ui.panel(title, width: :fill, () => {
     ui.canvas((edit frame) => floor_plan.draw(edit frame, scene, picture))
+  })
+}
+
+fn show_heading(plan: Plan, app: App, walk: Walk) {
+  role = plan.scene.cast[walk.role].name
+  to_go = app.practice.queue.size.with_noun("passage", "passages")
+  ui.row(gap: 2, () => {
+    ui.label(plan.scene.title, style: bold, width: :fill)
+    ui.label("You are {role} · {to_go} to go", style: faint)
+  })
+}
+
+fn show_walk(plan: Plan, app: App, walk: Walk) {
+  show_heading(plan, app, walk)
+  ui.row(height: :fill, () => {
+    is_repeat = app.practice.progress[walk.passage].standing is :troublesome
+    title = plan.scene.passages[walk.passage].title + if is_repeat { ", again" } else { "" }
+    show_stage(plan.scene, title, Picture { figures: walk.figures(plan), you: walk.role })
+    show_cast(plan.scene, walk.role)
+  })
+
+  staging = walk.staging(plan)
+  title = "Cue {walk.cue + 1} of {plan.passages[walk.passage].size}"
+  ui.panel(title, height: :fixed(7), padding: (1, 0), () => {
+    show_last_step(plan, walk)
+    ui.column(
+      height: :fill,
+      () => ui.text(wording.script_line(plan.scene, staging.cue), style: bold),
+    )
+    ui.row(gap: 2, () => {
+      ui.label(steps_left(staging, walk.step), width: :fill)
+      ui.label(wording.instruction(plan.scene, staging, walk.role), style: Style { color: :yellow })
+    })
+  })
+}
+
+fn show_cast(scene: Scene, you: Size) {
+  ui.panel("Cast", width: :fixed(side_width), () => {
+    for role, member in scene.cast {
+      look = floor_plan.figure(scene, role, is_you: role == you)
+      ui.styled_text(
+        [Run { text: look.text, style: look.style }, Run { text: " {member.name}" }],
+        wraps: false,
+      )
+    }
+  })
+}
+
+// Says at once how the step that she has just taken went.
+fn show_last_step(plan: Plan, walk: Walk) {
+  if walk.latest_note(plan) is some(note) {
+    ui.label("✗ {wording.note(plan, walk, note)}", style: bad)
+  } else if walk.cue > 0 and walk.step == 0 {
+    ui.label("✓ On your mark.", style: good)
+  } else {
+    ui.label("")
+  }
+}
+
+fn steps_left(staging: Staging, taken: Size) -> Text {
+  left = staging.steps - taken
+  dots = if staging.steps > max_dots { "" } else { "●".repeat(taken) + "○".repeat(left) + "  " }
+  "{dots}{left.with_noun("step", "steps")} to the cue"
+}
+
+fn show_notes(plan: Plan, app: App, walk: Walk) {
+  show_heading(plan, app, walk)
+  ui.row(height: :fill, () => {
+    picture = Picture { figures: walk.figures(plan), you: walk.role }
+    show_stage(plan.scene, plan.scene.passages[walk.passage].title, picture)
+    show_cast(plan.scene, walk.role)
+  })
+
+  verdict = if walk.notes.is_empty() {
+    "A clean walk"
+  } else {
+    "This passage will come around again"
+  }
+
+  title = "{verdict} · {walk.marks_met} of {walk.cue.with_noun("mark", "marks")} met"
+  ui.panel(title, height: :fixed(7), padding: (1, 0), () => {
+    if walk.notes.is_empty() { return ui.label("✓ No notes.", style: good) }
+    ui.scroll_list("notes", walk.notes.size, i => {
+      note = walk.notes[i]
+      ui.text("Cue {note.cue + 1}, step {note.step}: {wording.note(plan, walk, note)}")
+    })
+  })
+}
+
+fn show_finished(scene: Scene, app: App) {
+  ui.label(scene.title, style: bold)
+  ui.panel("That's the end of practice", padding: (1, 0), () => {
+    ui.scroll_list("passages", scene.passages.size, i => {
+      progress = app.practice.progress[i]
+      style = if progress.standing is :learned { good } else { faint }
+      ui.text("{scene.passages[i].title}: {wording.progress(progress)}", style: style)
+    })
   })
 }

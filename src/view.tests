@@ -25,7 +25,10 @@ fn Sitting.press(edit self, keys: Str) -> Text {
   @session.render((edit provider) => with ui.View = edit provider { show(@plan, edit @app) }).text()
 }
 
+const up = "\x1b[A"
 const down = "\x1b[B"
+const right = "\x1b[C"
+const left = "\x1b[D"
 
 test "she picks her part beside the opening positions" {
   var sitting = Sitting(study + "cue 1 (Dawn)")
@@ -41,4 +44,64 @@ test "a long move is reported before anything else" {
   expect screen.contains("line 7     Too long: Ben needs 3 steps from E1 to B1, and has 2.")
   expect not screen.contains("Which part")
   expect sitting.press("\r").contains("Which part")
+}
+
+const two_passages = study + """
+  passage Arrival
+  cue 2 Ben: Come in.
+    move Ann to B2
+    move Ben to E3
+  cue 1 Ann: Thank you.
+  passage Parting
+  cue 1 (A bell rings)
+    move Ann to B3
+  """
+
+test "each key is a step, for her and for the others" {
+  var sitting = Sitting(two_passages)
+  screen = sitting.press("\r")
+  expect screen.contains("Ben: Come in.") and screen.contains("○○  2 steps to the cue")
+  expect screen.contains("Go to B2")
+  expect sitting.press(right).contains("2  · YOU░T░ · Ben")
+
+  at_cue = sitting.press(" ")
+  expect at_cue.contains("✓ On your mark.") and at_cue.contains("Ann: Thank you.")
+  expect at_cue.contains("Stay at B2")
+}
+
+test "she can take any part" {
+  var sitting = Sitting(two_passages)
+  expect sitting.press(down + "\r").contains("You are Ben")
+  expect sitting.press(down + down + " ").contains("A clean walk · 2 of 2 marks met")
+}
+
+test "a missed mark is noted, and its passage comes around again" {
+  var sitting = Sitting(two_passages)
+  expect sitting.press("\r" + right + up).contains("✗ Missed your mark, B2.")
+  notes = sitting.press(down)
+  expect notes.contains("This passage will come around again · 1 of 2 marks met")
+  expect notes.contains("Cue 1, step 2: Missed your mark, B2.")
+
+  expect sitting.press("\r").contains("Parting")
+  expect sitting.press(down + "\r").contains("Arrival, again")
+  ending = sitting.press(right + left + right + "\r" + right + "  \r")
+  expect ending.contains("Arrival: learned in 3 walks")
+    and ending.contains("Parting: learned in 1 walk")
+}
+
+test "a passage can be set aside as she walks it, or from its notes" {
+  var sitting = Sitting(two_passages)
+  ending = sitting.press("\rx x")
+  expect ending.contains("Arrival: set aside") and ending.contains("Parting: set aside")
+}
+
+test "no run of keys breaks the screen, at any size" (choices: List<u8>, columns: u8, rows: u8) {
+  keys = [up, down, left, right, " ", " ", "\r", "\r", "x", "\t"]
+  var sitting = Sitting(two_passages)
+  sitting.session.resize((columns % 100, rows % 30))
+  for choice in choices.first_items(40) {
+    _ = sitting.press(keys[choice % keys.size])
+    if sitting.app.screen is :walking(walk) { expect sitting.app.practice.queue[0] == walk.passage }
+    if sitting.app.screen is :finished { expect sitting.app.practice.queue.is_empty() }
+  }
 }

@@ -80,3 +80,11 @@ pub fn Walk.figures(self, plan: Plan) -> List<Square> {
     if role == @role { @square } else { staging.position(role, step) }
   })
 }
+
+// The note on the step that she has just taken, if it had one.
+pub fn Walk.latest_note(self, plan: Plan) -> Note? {
+  note = try @notes.last()
+  was_cue = note.step == plan.passages[@passage][note.cue].steps
+  position_after = if was_cue { (note.cue + 1, 0) } else { (note.cue, note.step) }
+  if position_after == (@cue, @step) { note } else { none }
+}

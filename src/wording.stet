@@ -1,0 +1,38 @@
+// What the actor is told about her walks.
+import ./judge { Fault }
+import ./plan { Plan }
+import ./practice { Progress }
+import ./scene { Cue, Scene }
+import ./staging { Staging }
+import ./walk { Note, Walk }
+
+pub fn script_line(scene: Scene, cue: Cue) -> Text {
+  if cue.speaker is some(role) { "{scene.cast[role].name}: {cue.words}" } else { cue.words }
+}
+
+// Where the director wants her on this cue.
+pub fn instruction(scene: Scene, staging: Staging, role: Size) -> Text {
+  verb = if staging.needs[role] == 0 { "Stay at" } else { "Go to" }
+  "{verb} {scene.describe(staging.cue.marks[role])}"
+}
+
+pub fn note(plan: Plan, walk: Walk, given: Note) -> Text {
+  staging = plan.passages[walk.passage][given.cue]
+  given.faults.map(each => fault(plan.scene, staging, walk.role, each)).join(" ")
+}
+
+fn fault(scene: Scene, staging: Staging, role: Size, what: Fault) -> Text {
+  match what {
+    :missed_mark => "Missed your mark, {scene.describe(staging.cue.marks[role])}."
+  }
+}
+
+pub fn progress(so_far: Progress) -> Text {
+  walks = so_far.walks.with_noun("walk", "walks")
+  match so_far.standing {
+    :unwalked => "not walked yet"
+    :troublesome => "needs more practice, after {walks}"
+    :learned => "learned in {walks}"
+    :set_aside => "set aside"
+  }
+}
