@@ -16,6 +16,8 @@ const role_colors: List<Color> = [:cyan, :magenta, :green, :blue]
 // How one square is drawn.
 pub data Look { text: Text, style: Style = Style {} }
 
+const collision = Look { text: ">!<", style: Style { color: :red, reverse: true, bold: true } }
+
 // What's on the stage at one moment. `figures` has a square for each role.
 pub data Picture { figures: List<Square>, you: Size }
 
@@ -56,6 +58,7 @@ pub fn draw(edit frame: Frame, scene: Scene, picture: Picture) {
 }
 
 fn look_at(scene: Scene, picture: Picture, square: Square) -> Look {
+  if picture.figures.count(other => other == square) > 1 { return collision }
   if picture.figures[picture.you] == square { return figure(scene, picture.you, is_you: true) }
   if picture.figures.find(square) is some(role) { return figure(scene, role, is_you: false) }
   if scene.seats.any(seat => seat.square == square) { return Look { text: "╰─╯" } }

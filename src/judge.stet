@@ -2,16 +2,48 @@
 import ./square { Square }
 import ./staging { Staging }
 
-pub type Fault = missed_mark
+pub type Fault =
+  | missed_mark
+  | bumped(Square)  // part of the set, or the edge of the stage
+  | collided(Size)  // with this role
 
-// One step by one role. `number` counts the steps of a cue from 1.
-pub data Stride { role: Size, number: Size, to: Square }
+// One step by one role. `number` counts the steps of a cue from 1. `aim` is where she tried to go,
+// which differs from `to` if the set stopped her.
+pub data Stride { role: Size, number: Size, from: Square, aim: Square, to: Square }
+  where number >= 1
+
+// Two people collide if they end a step on one square, or if they walk through each other.
+pub fn collides(staging: Staging, stride: Stride, other: Size) -> Bool {
+  was = staging.position(other, stride.number - 1)
+  now = staging.position(other, stride.number)
+  other != stride.role and (stride.to == now or (stride.to == was and stride.from == now))
+}
 
 pub fn faults(staging: Staging, stride: Stride) -> List<Fault> {
   claim result.has(:missed_mark)
     == (stride.number == staging.steps and stride.to != staging.cue.marks[stride.role])
+  claim every square: Square {
+    result.has(:bumped(square)) == (square == stride.aim and stride.to != stride.aim)
+  }
+
+  claim every other: Size {
+    result.has(:collided(other))
+      == (other < staging.routes.size and collides(staging, stride, other))
+  }
+
+  // She never shares a square with someone without hearing of it.
+  claim every other, route in staging.routes {
+    if other != stride.role and route.at(stride.number) == stride.to {
+      result.has(:collided(other))
+    }
+  }
 
   var found = List<Fault>()
+  if stride.to != stride.aim { found.push(:bumped(stride.aim)) }
+  for other in 0..staging.routes.size {
+    if collides(staging, stride, other) { found.push(:collided(other)) }
+  }
+
   is_cue = stride.number == staging.steps
   if is_cue and stride.to != staging.cue.marks[stride.role] { found.push(:missed_mark) }
   found

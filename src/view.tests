@@ -89,6 +89,15 @@ test "a missed mark is noted, and its passage comes around again" {
     and ending.contains("Parting: learned in 1 walk")
 }
 
+test "a collision is shown as it happens, and is in the notes" {
+  var sitting = Sitting(study + "cue 6 (Dusk)")
+  expect sitting.press("\r" + up).contains("✗ Walked into the wall at A1.")
+  _ = sitting.press(right + up + right + right)
+  screen = sitting.press(right)
+  expect screen.contains(">!<")
+  expect screen.contains("Cue 1, step 6: Collided with Ben. Missed your mark, A2.")
+}
+
 test "a passage can be set aside as she walks it, or from its notes" {
   var sitting = Sitting(two_passages)
   ending = sitting.press("\rx x")

@@ -46,16 +46,19 @@ pub fn Walk.take_step(edit self, plan: Plan, step: Step) {
 
   // She's given the judge's notes on this step, and no others.
   claim {
-    due = judge.faults(current, Stride { role: @role, number: old @step + 1, to: @square })
+    from = old @square
+    stride = Stride { role: @role, number: old @step + 1, from, aim: from.after(step), to: @square }
+    due = judge.faults(current, stride)
     note = Note { cue: old @cue, step: old @step + 1, square: @square, faults: due }
     if due.is_empty() { @notes == old @notes } else { @notes == old @notes + [note] }
   }
 
   staging = plan.passages[@passage][@cue]
-  aim = @square.after(step)
+  from = @square
+  aim = from.after(step)
   if plan.scene.stage.floor.has(aim) { @square = aim }
   @step += 1
-  faults = judge.faults(staging, Stride { role: @role, number: @step, to: @square })
+  faults = judge.faults(staging, Stride { role: @role, number: @step, from, aim, to: @square })
   if not faults.is_empty() {
     @notes.push(Note { cue: @cue, step: @step, square: @square, faults })
   }

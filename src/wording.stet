@@ -24,6 +24,13 @@ pub fn note(plan: Plan, walk: Walk, given: Note) -> Text {
 fn fault(scene: Scene, staging: Staging, role: Size, what: Fault) -> Text {
   match what {
     :missed_mark => "Missed your mark, {scene.describe(staging.cue.marks[role])}."
+    :collided(other) => "Collided with {scene.cast[other].name}."
+    :bumped(square) => match scene.stage.tile(square) {
+      :wall => "Walked into the wall at {square.name()}."
+      :furniture(_) => "Walked into the furniture at {square.name()}."
+      :outside => "Nearly walked off the stage."
+      :floor => panic("the floor never stops her")
+    }
   }
 }
 
