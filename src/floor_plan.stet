@@ -2,6 +2,7 @@
 import unicode
 import extra/tui { Color, Frame, Style }
 import ./scene { Scene }
+import ./sightline
 import ./square { Square, column_name }
 import ./stage { Tile }
 
@@ -16,10 +17,12 @@ const role_colors: List<Color> = [:cyan, :magenta, :green, :blue]
 // How one square is drawn.
 pub data Look { text: Text, style: Style = Style {} }
 
+pub const keep_clear = Look { text: " × ", style: Style { color: :red } }
 const collision = Look { text: ">!<", style: Style { color: :red, reverse: true, bold: true } }
 
-// What's on the stage at one moment. `figures` has a square for each role.
-pub data Picture { figures: List<Square>, you: Size }
+// What's on the stage at one moment. `figures` has a square for each role. The lines from the
+// seats to `watched` are drawn.
+pub data Picture { figures: List<Square>, you: Size, watched: Size? = none }
 
 // The columns and rows of squares that hold the set and every seat.
 fn extent(scene: Scene) -> (Int, Int) {
@@ -62,7 +65,17 @@ fn look_at(scene: Scene, picture: Picture, square: Square) -> Look {
   if picture.figures[picture.you] == square { return figure(scene, picture.you, is_you: true) }
   if picture.figures.find(square) is some(role) { return figure(scene, role, is_you: false) }
   if scene.seats.any(seat => seat.square == square) { return Look { text: "╰─╯" } }
+  if is_on_sightline(scene, picture, square) { return keep_clear }
   tile_look(scene.stage.tile(square))
+}
+
+fn is_on_sightline(scene: Scene, picture: Picture, square: Square) -> Bool {
+  speaker = picture.watched else return false
+  speaker != picture.you
+    and scene.stage.floor.has(square)
+    and scene.seats.any(
+      seat => sightline.hides(scene.stage, seat.square, picture.figures[speaker], square)
+    )
 }
 
 pub fn figure(scene: Scene, role: Size, is_you: Bool) -> Look {

@@ -1,11 +1,14 @@
 // What can go wrong on one step.
+import ./scene { Scene }
+import ./sightline { hides, passes_through }
 import ./square { Square }
 import ./staging { Staging }
 
 pub type Fault =
   | missed_mark
-  | bumped(Square)  // part of the set, or the edge of the stage
-  | collided(Size)  // with this role
+  | bumped(Square)     // part of the set, or the edge of the stage
+  | collided(Size)     // with this role
+  | hid_speaker(Size)  // from this seat
 
 // One step by one role. `number` counts the steps of a cue from 1. `aim` is where she tried to go,
 // which differs from `to` if the set stopped her.
@@ -19,7 +22,13 @@ pub fn collides(staging: Staging, stride: Stride, other: Size) -> Bool {
   other != stride.role and (stride.to == now or (stride.to == was and stride.from == now))
 }
 
-pub fn faults(staging: Staging, stride: Stride) -> List<Fault> {
+pub fn hides_speaker(scene: Scene, staging: Staging, stride: Stride, seat: Square) -> Bool {
+  speaker = staging.cue.speaker else return false
+  speaker != stride.role
+    and hides(scene.stage, seat, staging.position(speaker, stride.number), stride.to)
+}
+
+pub fn faults(scene: Scene, staging: Staging, stride: Stride) -> List<Fault> {
   claim result.has(:missed_mark)
     == (stride.number == staging.steps and stride.to != staging.cue.marks[stride.role])
   claim every square: Square {
@@ -29,6 +38,27 @@ pub fn faults(staging: Staging, stride: Stride) -> List<Fault> {
   claim every other: Size {
     result.has(:collided(other))
       == (other < staging.routes.size and collides(staging, stride, other))
+  }
+
+  claim every seat: Size {
+    result.has(:hid_speaker(seat))
+      == (seat < scene.seats.size
+        and hides_speaker(scene, staging, stride, scene.seats[seat].square))
+  }
+
+  // She's never blamed for hiding unless someone else is speaking, and she's on the line to them
+  // from a listed seat.
+  claim every seat: Size {
+    if result.has(:hid_speaker(seat)) {
+      seat < scene.seats.size
+        and staging.cue.speaker is some(speaker)
+        and speaker != stride.role
+        and passes_through(
+          scene.seats[seat].square,
+          staging.routes[speaker].at(stride.number),
+          stride.to,
+        )
+    }
   }
 
   // She never shares a square with someone without hearing of it.
@@ -42,6 +72,10 @@ pub fn faults(staging: Staging, stride: Stride) -> List<Fault> {
   if stride.to != stride.aim { found.push(:bumped(stride.aim)) }
   for other in 0..staging.routes.size {
     if collides(staging, stride, other) { found.push(:collided(other)) }
+  }
+
+  for index, seat in scene.seats {
+    if hides_speaker(scene, staging, stride, seat.square) { found.push(:hid_speaker(index)) }
   }
 
   is_cue = stride.number == staging.steps

@@ -33,3 +33,32 @@ test "the set and the edge of the stage stop her, and cost her the step" {
   ]
   expect walked(planned(scene), "<>^.").marks_met == 1
 }
+
+const hall = """
+  |.....
+  |.....
+  |.....
+  seat the stalls at C5
+  seat the box at E5
+  role Ann at B3
+  role Ben at C1
+
+  """
+
+test "crossing in front of a speaker hides him from each seat in turn" {
+  expect noted(hall + "cue 9 Ben: Well.", ">>>") == [(1, [:hid_speaker(0)]), (2, [:hid_speaker(1)])]
+}
+
+test "a speaker is hidden where he is on that step" {
+  expect noted(hall + "cue 9 Ben: Well.\nmove Ben to A1", "..")
+    == [(1, [:hid_speaker(0)]), (2, [:hid_speaker(0)])]
+}
+
+test "she isn't blamed for standing before someone who isn't speaking" {
+  expect noted(hall + each("cue 9 (Dusk)", "cue 9 Ann: Well."), ">>>").is_empty()
+}
+
+test "she isn't blamed for standing behind a speaker, or where no listed seat looks" {
+  expect noted(hall.replace("Ben at C1", "Ben at C2") + "cue 9 Ben: Well.", "^^>>>").is_empty()
+  expect noted("|..\n|..\nrole Ann at B2\nrole Ben at A1\ncue 9 Ben: Well.", "<.").is_empty()
+}

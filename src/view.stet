@@ -101,15 +101,16 @@ fn show_heading(plan: Plan, app: App, walk: Walk) {
 }
 
 fn show_walk(plan: Plan, app: App, walk: Walk) {
+  staging = walk.staging(plan)
   show_heading(plan, app, walk)
   ui.row(height: :fill, () => {
     is_repeat = app.practice.progress[walk.passage].standing is :troublesome
     title = plan.scene.passages[walk.passage].title + if is_repeat { ", again" } else { "" }
-    show_stage(plan.scene, title, Picture { figures: walk.figures(plan), you: walk.role })
+    picture = Picture { figures: walk.figures(plan), you: walk.role, watched: staging.cue.speaker }
+    show_stage(plan.scene, title, picture)
     show_cast(plan.scene, walk.role)
   })
 
-  staging = walk.staging(plan)
   title = "Cue {walk.cue + 1} of {plan.passages[walk.passage].size}"
   ui.panel(title, height: :fixed(7), padding: (1, 0), () => {
     show_last_step(plan, walk)

@@ -98,6 +98,12 @@ test "a collision is shown as it happens, and is in the notes" {
   expect screen.contains("Cue 1, step 6: Collided with Ben. Missed your mark, A2.")
 }
 
+test "the sightlines to a speaker are drawn, and stepping into one is noted" {
+  var sitting = Sitting(study + "seat the stalls at E5\ncue 6 Ben: Well.")
+  expect sitting.press("\r" + down).contains("3 YOU ·  ·  ·  ×")
+  expect sitting.press(right.repeat(4)).contains("✗ Hid Ben from the stalls.")
+}
+
 test "a passage can be set aside as she walks it, or from its notes" {
   var sitting = Sitting(two_passages)
   ending = sitting.press("\rx x")

@@ -48,7 +48,7 @@ pub fn Walk.take_step(edit self, plan: Plan, step: Step) {
   claim {
     from = old @square
     stride = Stride { role: @role, number: old @step + 1, from, aim: from.after(step), to: @square }
-    due = judge.faults(current, stride)
+    due = judge.faults(plan.scene, current, stride)
     note = Note { cue: old @cue, step: old @step + 1, square: @square, faults: due }
     if due.is_empty() { @notes == old @notes } else { @notes == old @notes + [note] }
   }
@@ -58,7 +58,8 @@ pub fn Walk.take_step(edit self, plan: Plan, step: Step) {
   aim = from.after(step)
   if plan.scene.stage.floor.has(aim) { @square = aim }
   @step += 1
-  faults = judge.faults(staging, Stride { role: @role, number: @step, from, aim, to: @square })
+  faults =
+    judge.faults(plan.scene, staging, Stride { role: @role, number: @step, from, aim, to: @square })
   if not faults.is_empty() {
     @notes.push(Note { cue: @cue, step: @step, square: @square, faults })
   }

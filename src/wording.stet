@@ -25,6 +25,10 @@ fn fault(scene: Scene, staging: Staging, role: Size, what: Fault) -> Text {
   match what {
     :missed_mark => "Missed your mark, {scene.describe(staging.cue.marks[role])}."
     :collided(other) => "Collided with {scene.cast[other].name}."
+    :hid_speaker(seat) => {
+      speaker = staging.cue.speaker else panic("only a speaker can be hidden")
+      "Hid {scene.cast[speaker].name} from {scene.seats[seat].name}."
+    }
     :bumped(square) => match scene.stage.tile(square) {
       :wall => "Walked into the wall at {square.name()}."
       :furniture(_) => "Walked into the furniture at {square.name()}."

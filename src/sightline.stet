@@ -1,0 +1,58 @@
+// Who stands between a seat and a speaker. A sightline is the straight line from the middle of the
+// seat's square to the middle of the speaker's.
+import ./square { Square }
+import ./stage { Stage }
+
+// How far along a sightline a point is: `part / whole` of the way.
+pub spec data Fraction { part: Int, whole: Int }
+
+// Some point of the sightline lies inside `square`. Touching a corner doesn't count.
+pub spec fn passes_through(seat: Square, speaker: Square, square: Square) -> Bool {
+  any along: Fraction { is_inside(seat, speaker, square, along) }
+}
+
+pub spec fn is_inside(seat: Square, speaker: Square, square: Square, along: Fraction) -> Bool {
+  0 <= along.part <= along.whole
+    and is_near(speaker.column - seat.column, square.column - seat.column, along)
+    and is_near(speaker.row - seat.row, square.row - seat.row, along)
+}
+
+// That fraction of `length` is less than half a square from `offset`.
+pub spec fn is_near(length: Int, offset: Int, along: Fraction) -> Bool {
+  -along.whole < 2 * (along.part * length - along.whole * offset) < along.whole
+}
+
+// Whether the sightline goes through `square`.
+pub fn crosses(seat: Square, speaker: Square, square: Square) -> Bool {
+  claim result == passes_through(seat, speaker, square)
+
+  (across, down) = (speaker.column - seat.column, speaker.row - seat.row)
+  (x, y) = (square.column - seat.column, square.row - seat.row)
+  is_crossed = is_between(x, across) and is_between(y, down) and is_on_line(across, down, x, y)
+
+  // If the line enters the square, it's inside where it cuts the square's diagonal.
+  spec along = Fraction { part: x.abs() + y.abs(), whole: max(across.abs() + down.abs(), 1) }
+  prove if is_crossed { is_inside(seat, speaker, square, along) }
+  is_crossed
+}
+
+fn is_between(offset: Int, length: Int) -> Bool { min(0, length) <= offset <= max(0, length) }
+
+// Whether the endless line through (0, 0) and (across, down) enters the square around (x, y).
+fn is_on_line(across: Int, down: Int, x: Int, y: Int) -> Bool {
+  sideways = i128(across) * y - i128(down) * x
+  sideways == 0 or 2 * max(sideways, -sideways) < i128(across.abs()) + down.abs()
+}
+
+// Whether someone on `square` hides the speaker from the seat. She doesn't if a wall does already.
+// Furniture is low enough to see over.
+pub fn hides(stage: Stage, seat: Square, speaker: Square, square: Square) -> Bool {
+  claim result
+    == (square != speaker
+      and passes_through(seat, speaker, square)
+      and every wall in stage.walls { not passes_through(seat, speaker, wall) })
+
+  square != speaker
+    and crosses(seat, speaker, square)
+    and not stage.walls.any(wall => crosses(seat, speaker, wall))
+}
