@@ -1,4 +1,5 @@
 // A scene with every move worked out.
+import ./traffic
 import ./scene { Scene }
 import ./scene_file { Mistake }
 import ./staging { Staging }
@@ -11,12 +12,13 @@ pub fn Plan.of(take scene: Scene) -> Plan {
   for passage in scene.passages {
     var stagings = List<Staging>()
     for cue in passage.cues {
-      staging = Staging.direct(scene.stage, starts, cue) catch e {
+      var staging = Staging.direct(scene.stage, starts, cue) catch e {
         name = scene.cast[e.role].name
         message = "the set leaves {name} no way to {scene.describe(cue.marks[e.role])}"
         fail Mistake { line_number: cue.line_number, message }
       }
 
+      traffic.untangle(scene, edit staging)
       stagings.push(staging)
       starts = cue.marks
     }

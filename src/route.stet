@@ -66,3 +66,72 @@ fn distances_to(stage: Stage, goal: Square, farthest: Square) -> Map<Square, Int
 
   distances
 }
+
+// A crossing that starts once `first_step` steps of a cue have gone by, and is due to end by
+// `last_step`. Nobody else moves after `settled_step`.
+pub data Errand { from: Square, to: Square, first_step: Size, last_step: Size, settled_step: Size }
+
+// `walked` counts the steps that weren't spent waiting. `previous` is the position of the visit
+// before, among those that the search has made.
+data Visit { square: Square, step: Size, walked: Size, previous: Size? }
+
+// The quickest route on which `is_allowed(step, from, to)` holds of every step, including those
+// spent waiting on the way or standing at the end. This is an A* search over squares and times.
+pub fn quickest(
+  stage: Stage,
+  errand: Errand,
+  is_allowed: fn(Size, Square, Square) -> Bool,
+) -> Route? {
+  if not is_allowed(errand.last_step, errand.to, errand.to) { return none }
+  var frontier = Heap<Visit>(), visited = List<Visit>(), seen = Set<(Square, Size)>()
+  start = Visit { square: errand.from, step: errand.first_step, walked: 0, previous: none }
+  frontier.push(start, (a, b) => errand.rank(a) < errand.rank(b))
+  loop {
+    visit = try frontier.pop((a, b) => errand.rank(a) < errand.rank(b))
+
+    // Once the others have settled, one time is like another, which keeps a long cue cheap.
+    if not seen.add((visit.square, min(visit.step, errand.settled_step))) { continue }
+    visited.push(visit)
+    if visit.square == errand.to and errand.can_stay(visit.step, is_allowed) {
+      return retrace(visited)
+    }
+
+    for step in Step.all {
+      square = visit.square.after(step)
+      is_in_time = visit.step + 1 + square.steps_to(errand.to) <= errand.last_step
+      if is_in_time
+          and stage.floor.has(square)
+          and is_allowed(visit.step + 1, visit.square, square) {
+        walked = visit.walked + visit.square.steps_to(square)
+        next = Visit { square, step: visit.step + 1, walked, previous: visited.size - 1 }
+        frontier.push(next, (a, b) => errand.rank(a) < errand.rank(b))
+      }
+    }
+  }
+}
+
+// The visit that could arrive soonest comes first. Then comes the one with the least walking, so
+// that people wait and don't pace about, and then the nearest.
+fn Errand.rank(self, visit: Visit) -> (Int, Int, Int) {
+  distance = visit.square.steps_to(@to)
+  (visit.step + distance, visit.walked + distance, distance)
+}
+
+fn Errand.can_stay(self, arrival: Size, is_allowed: fn(Size, Square, Square) -> Bool) -> Bool {
+  for step in arrival + 1..=min(@last_step, max(arrival, @settled_step) + 1) {
+    if not is_allowed(step, @to, @to) { return false }
+  }
+
+  true
+}
+
+// The route to the last of these visits.
+fn retrace(visited: [Visit]) -> Route {
+  var visit = visited[visited.size - 1], squares: List<Square> = [visit.square]
+  while visit.previous is some(index) {
+    visit = visited[index]
+    squares.push(visit.square)
+  }
+
+  Route { squares: squares.reversed() }
+}

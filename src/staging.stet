@@ -54,3 +54,12 @@ pub fn Staging.position(self, role: Size, step: Size) -> Square {
 
   @routes[role].at(step)
 }
+
+// The step after which nobody moves.
+pub fn Staging.settled_step(self) -> Size { @routes.map(route => route.steps()).max() else 0 }
+
+pub fn Staging.reroute(edit self, role: Size, take route: Route) {
+  require role < @routes.size and route.steps() <= @steps and route.end() == @cue.marks[role]
+
+  @routes[role] = route
+}

@@ -1,0 +1,94 @@
+// The director only says where people end up. This finds them ways there that keep them out of each
+// other's way, and out of the sightlines, as a cast would.
+import ./judge { Stride }
+import ./route { Errand, Route, quickest }
+import ./scene { Scene }
+import ./sightline { hides }
+import ./square { Square }
+import ./staging { Staging }
+
+// What a route has to avoid.
+type Care =
+  | collisions
+  | everything  // hiding the speaker too, or if this is the speaker, being hidden
+
+// Reroutes whoever has a move and is in trouble, until nobody can do better alone. That ends, since
+// each change leaves fewer collisions, or as many and fewer steps on which a speaker is hidden.
+pub fn untangle(scene: Scene, edit staging: Staging) {
+  // The speaker comes last, so that it's the others who give way if they can.
+  movers = List
+    .filled_by(staging.routes.size, role => role)
+    .filter(role => staging.needs[role] > 0)
+    .sorted_by(role => staging.cue.speaker == role)
+  var has_changed = true
+  while has_changed {
+    has_changed = false
+    for role in movers {
+      if better_route(scene, staging, role) is some(better) {
+        staging.reroute(role, better)
+        has_changed = true
+      }
+    }
+  }
+}
+
+fn better_route(scene: Scene, staging: Staging, role: Size) -> Route? {
+  for care in [Care.everything, Care.collisions] {
+    if strides(staging, role).all(stride => is_clear(scene, staging, stride, care)) { return none }
+    if clear_route(scene, staging, role, staging.position(role, 0), 0, care) is some(found) {
+      return found
+    }
+  }
+
+  none
+}
+
+// A role's steps on its planned route, as far as the first on which everyone stands still.
+pub fn strides(staging: Staging, role: Size) -> List<Stride> {
+  List.filled_by(min(staging.steps, staging.settled_step() + 1), done => {
+    to = staging.position(role, done + 1)
+    Stride { role, number: done + 1, from: staging.position(role, done), aim: to, to }
+  })
+}
+
+fn clear_route(
+  scene: Scene,
+  staging: Staging,
+  role: Size,
+  start: Square,
+  first_step: Size,
+  care: Care,
+) -> Route? {
+  errand = Errand {
+    from: start,
+    to: staging.cue.marks[role],
+    first_step,
+    last_step: staging.steps,
+    settled_step: staging.settled_step(),
+  }
+
+  quickest(scene.stage, errand, (number, from, to) => {
+    is_clear(scene, staging, Stride { role, number, from, aim: to, to }, care)
+  })
+}
+
+fn is_clear(scene: Scene, staging: Staging, stride: Stride, care: Care) -> Bool {
+  faults = judge.faults(scene, staging, stride)
+  match care {
+    :collisions => not faults.any(fault => fault is :collided(_))
+    :everything => faults.is_empty() and not is_hidden_speaker(scene, staging, stride)
+  }
+}
+
+fn is_hidden_speaker(scene: Scene, staging: Staging, stride: Stride) -> Bool {
+  if staging.cue.speaker != stride.role { return false }
+  for other, route in staging.routes {
+    square = route.at(stride.number)
+    if other != stride.role
+        and scene.seats.any(seat => hides(scene.stage, seat.square, stride.to, square)) {
+      return true
+    }
+  }
+
+  false
+}

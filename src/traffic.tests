@@ -1,0 +1,41 @@
+import ./samples { planned }
+
+// The squares of a role's route on the first cue.
+fn way(scene: Str, role: Size) -> Text {
+  planned(scene).passages[0][0].routes[role].squares.map(square => square.name()).join(" ")
+}
+
+const room = "|...\n|...\n|...\n"
+
+test "someone with steps to spare goes around someone who's standing" {
+  scene = room
+    + "role Ann at A1\nrole Ben at B1\ncue {each(4, 70_000_000_000_000_000)} (Dusk)\nmove Ann to C1"
+  expect way(scene, 0) == "A1 A2 B2 C2 C1" and way(scene, 1) == "B1"
+}
+
+test "with none to spare, the mark comes first" {
+  expect way(room + "role Ann at A1\nrole Ben at B1\ncue 3 (Dusk)\nmove Ann to C1", 0) == "A1 B1 C1"
+}
+
+test "someone whose mark is in a doorway lets another through first" {
+  scene =
+    "|#.##\n|....\nrole Ann at B1\nrole Ben at D2\ncue 3 (Dusk)\nmove Ann to B2\nmove Ben to A2"
+  expect way(scene, 0) == "B1 B1 B1 B2" and way(scene, 1) == "D2 C2 B2 A2"
+}
+
+test "people pass behind a speaker, and not in front" {
+  scene =
+    room + "seat the stalls at B6\nrole Ann at A3\nrole Ben at B2\ncue 6 Ben: Well.\nmove Ann to C3"
+  expect way(scene, 0) == "A3 A2 A1 B1 C1 C2 C3"
+}
+
+test "a speaker passes in front of someone who's standing, and not behind" {
+  scene =
+    room + "seat the stalls at B6\nrole Ann at B2\nrole Ben at A1\ncue 6 Ben: Well.\nmove Ben to C1"
+  expect way(scene, 1) == "A1 A2 A3 B3 C3 C2 C1"
+}
+
+test "if a speaker has to be hidden, people still don't collide" {
+  scene = "|...\n|...\nseat the stalls at B6\nrole Ann at A1\nrole Ben at B1\ncue 4 Ben: Well.\nmove Ann to C1"
+  expect way(scene, 0) == "A1 A2 B2 C2 C1"
+}
