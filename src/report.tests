@@ -30,3 +30,18 @@ test "a mark that can't be reached at all is a mistake in the file" {
     message: "the set leaves Ann no way to C1",
   }
 }
+
+test "a move that someone standing in the way makes too long is reported" {
+  expect reported("cue 2 (Dawn)\nmove Ann to A2\nmove Ben to B2\ncue 3 (Noon)\nmove Ann to C2")
+    == ["10: Collision: Ann runs into Ben at B2 on step 1."]
+}
+
+test "two people on one mark are reported once" {
+  expect reported("cue 9 (Dawn)\nmove Ann to A3")
+    == ["7: Collision: Ann runs into Ben at A3 on step 2."]
+}
+
+test "a mark that hides the speaker is reported" {
+  expect reported("seat the stalls at A6\ncue 9 Ann: Well.")
+    == ["8: Sightline: Ben hides the speaker from the stalls, at A3 on step 1."]
+}

@@ -1,0 +1,74 @@
+// These check whole plans, for small crowded scenes, against the rules as an onlooker would put
+// them.
+import ./report
+import ./samples { at, planned }
+import ./square { Square, Step }
+import ./walk { Walk }
+
+type Place = Int where 0 <= it < 10
+type Few = Int where 1 <= it <= 6
+
+data Direction { steps: Few, speaker: Bool?, marks: [Place; 3] }
+
+const floor = ["A1", "B1", "C1", "D1", "A2", "C2", "A3", "B3", "C3", "D3"]
+
+fn crowded(direction: Direction) -> Plan {
+  line = match direction.speaker {
+    some(true) => "R0: Well."
+    some(false) => "R1: Well."
+    none => "(Dusk)"
+  }
+
+  var text = "|....\n|.T.#\n|....\nseat left at A6\nseat right at D5\n"
+  text.add("role R0 at A1\nrole R1 at C2\nrole R2 at D3\ncue {direction.steps} {line}\n")
+  for role, place in direction.marks { text.add("move R{role} to {floor[place]}\n") }
+  planned(text)
+}
+
+// Every position that R0 can be in at the cue without having been given a note.
+fn clean_endings(plan: Plan) -> List<Walk> {
+  var walks: List<Walk> = [Walk(plan, 0, 0)]
+  for _ in 0..plan.passages[0][0].steps {
+    var next = Map<Square, Walk>()
+    for walk in walks {
+      for step in Step.all {
+        var trial = copy walk
+        trial.take_step(plan, step)
+        if trial.notes.is_empty() { next[trial.square] = trial }
+      }
+    }
+
+    walks = next.values()
+  }
+
+  walks
+}
+
+test "everyone walks from their start to their mark, a square at a time on the floor" (
+  direction: Direction,
+) {
+  staging = crowded(direction).passages[0][0]
+  for role, start in ["A1", "C2", "D3"] {
+    expect staging.position(role, 0) == at(start)
+    expect staging.position(role, staging.steps) == at(floor[direction.marks[role]])
+    for step in 1..=staging.steps {
+      (was, now) = (staging.position(role, step - 1), staging.position(role, step))
+      expect floor.has(now.name())
+        and (was.column - now.column).abs() + (was.row - now.row).abs() <= 1
+    }
+  }
+}
+
+test "she's warned of a clash only if she can't avoid it, and always if she can't" (
+  direction: Direction,
+) {
+  plan = crowded(direction)
+  is_warned = report.warnings(plan).any(warning => {
+    warning.message.starts_with("Collision: R0") or warning.message.starts_with("Sightline: R0")
+  })
+
+  // With no move she's meant to stand still, so she's warned even if she could dodge.
+  has_move = direction.marks[0] != 0
+  if is_warned and has_move { expect clean_endings(plan).is_empty() }
+  if not is_warned { expect not clean_endings(plan).is_empty() }
+}
