@@ -7,9 +7,13 @@ import ./walk { Walk }
 
 pub type Screen = report(List<Warning>) | casting | walking(Walk) | notes(Walk) | finished
 
+// How much she's shown of where to go.
+pub type Help = route | mark | off_book
+
 pub type App {
   pub readonly screen: Screen,
   pub readonly practice: Practice,
+  pub readonly help: Help = :route,
   pub selected_role: Size = 0,
 }
 
@@ -55,5 +59,13 @@ pub fn App.set_aside(edit self, plan: Plan) {
   if @screen is :walking(walk) | :notes(walk) {
     @practice.set_aside(walk.passage)
     @start_next_passage(plan)
+  }
+}
+
+pub fn App.change_help(edit self) {
+  @help = match @help {
+    :route => :mark
+    :mark => :off_book
+    :off_book => :route
   }
 }

@@ -18,11 +18,20 @@ const role_colors: List<Color> = [:cyan, :magenta, :green, :blue]
 pub data Look { text: Text, style: Style = Style {} }
 
 pub const keep_clear = Look { text: " × ", style: Style { color: :red } }
+pub const your_mark = Look { text: "[ ]", style: Style { color: :yellow, bold: true } }
+pub const your_way = Look { text: " • ", style: Style { color: :yellow, bold: true } }
+pub const listed_seat = Look { text: "╰─╯" }
 const collision = Look { text: ">!<", style: Style { color: :red, reverse: true, bold: true } }
 
 // What's on the stage at one moment. `figures` has a square for each role. The lines from the
 // seats to `watched` are drawn.
-pub data Picture { figures: List<Square>, you: Size, watched: Size? = none }
+pub data Picture {
+  figures: List<Square>,
+  you: Size,
+  watched: Size? = none,
+  mark: Square? = none,
+  trail: List<Square> = [],
+}
 
 // The columns and rows of squares that hold the set and every seat.
 fn extent(scene: Scene) -> (Int, Int) {
@@ -64,7 +73,9 @@ fn look_at(scene: Scene, picture: Picture, square: Square) -> Look {
   if picture.figures.count(other => other == square) > 1 { return collision }
   if picture.figures[picture.you] == square { return figure(scene, picture.you, is_you: true) }
   if picture.figures.find(square) is some(role) { return figure(scene, role, is_you: false) }
-  if scene.seats.any(seat => seat.square == square) { return Look { text: "╰─╯" } }
+  if scene.seats.any(seat => seat.square == square) { return listed_seat }
+  if picture.mark == square { return your_mark }
+  if picture.trail.has(square) { return your_way }
   if is_on_sightline(scene, picture, square) { return keep_clear }
   tile_look(scene.stage.tile(square))
 }

@@ -72,3 +72,17 @@ test "she's warned of a clash only if she can't avoid it, and always if she can'
   if is_warned and has_move { expect clean_endings(plan).is_empty() }
   if not is_warned { expect not clean_endings(plan).is_empty() }
 }
+
+test "following the advice earns no notes, if any way does" (direction: Direction) {
+  plan = crowded(direction)
+  var walk = Walk(plan, 0, 0)
+  while not walk.is_over(plan) {
+    next = traffic.advice(plan.scene, walk.staging(plan), 0, walk.square, walk.step).at(1)
+    walk.take_step(
+      plan,
+      Step.all.first_where(step => walk.square.after(step) == next) else panic("a leap"),
+    )
+  }
+
+  expect walk.marks_met == 1 and walk.notes.is_empty() == not clean_endings(plan).is_empty()
+}

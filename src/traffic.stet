@@ -1,7 +1,7 @@
 // The director only says where people end up. This finds them ways there that keep them out of each
 // other's way, and out of the sightlines, as a cast would.
 import ./judge { Stride }
-import ./route { Errand, Route, quickest }
+import ./route { Errand, Route, quickest, shortest }
 import ./scene { Scene }
 import ./sightline { hides }
 import ./square { Square }
@@ -41,6 +41,21 @@ fn better_route(scene: Scene, staging: Staging, role: Size) -> Route? {
   }
 
   none
+}
+
+// The best way for a role to its mark, from wherever it is once `steps_taken` have gone by. If none
+// is clear and in time, this is just the shortest.
+pub fn advice(
+  scene: Scene,
+  staging: Staging,
+  role: Size,
+  square: Square,
+  steps_taken: Size,
+) -> Route {
+  clear_route(scene, staging, role, square, steps_taken, :everything)
+    else clear_route(scene, staging, role, square, steps_taken, :collisions)
+    else shortest(scene.stage, square, staging.cue.marks[role])
+    else panic("she walked here from a square that leads to her mark")
 }
 
 // A role's steps on its planned route, as far as the first on which everyone stands still.

@@ -1,13 +1,14 @@
 // What the screen shows, and what each key does.
 import extra/term_ui as ui
 import extra/tui { Key, Run, Style }
-import ./app { App }
-import ./floor_plan { Picture }
+import ./app { App, Help }
+import ./floor_plan { Look, Picture }
 import ./plan { Plan }
 import ./report { Warning }
 import ./scene { Scene }
-import ./square { Step }
+import ./square { Square, Step }
 import ./staging { Staging }
+import ./traffic
 import ./walk { Walk }
 import ./wording
 
@@ -32,15 +33,30 @@ pub fn show(plan: Plan, edit app: App) {
   }
 
   handle_keys(plan, edit app)
-  ui.key_help()
+  ui.row(gap: 2, () => {
+    if app.screen is :walking(_) {
+      ui.styled_text(
+        [
+          Run { text: "←↑↓→", style: bold },
+          Run { text: " step  ", style: faint },
+          Run { text: "Space", style: bold },
+          Run { text: " stand", style: faint },
+        ],
+        wraps: false,
+      )
+    }
+
+    ui.key_help()
+  })
 }
 
 fn handle_keys(plan: Plan, edit app: App) {
   if app.screen is :walking(_) {
     for step in Step.all {
-      (key, help) = key_for(step)
-      if ui.is_pressed(key, help: help) { app.take_step(plan, step) }
+      if ui.is_pressed(key_for(step).0) { app.take_step(plan, step) }
     }
+
+    if ui.is_pressed(:char('h'), help: change_of_help(app.help)) { app.change_help() }
   } else if app.screen is not :finished {
     if ui.is_pressed(:enter, help: "go on") { app.go_on(plan) }
   }
@@ -52,12 +68,18 @@ fn handle_keys(plan: Plan, edit app: App) {
   if ui.is_pressed(:char('q'), help: "quit") { ui.quit() }
 }
 
+table change_of_help(current: Help) -> Str {
+  :route    => "less help"
+  :mark     => "off book"
+  :off_book => "help"
+}
+
 table key_for(step: Step) -> (Key, Str) {
   :stay  => (:char(' '), "stand")
-  :left  => (:left, "")
-  :right => (:right, "")
-  :up    => (:up, "")
-  :down  => (:down, "")
+  :left  => (:left, "←")
+  :right => (:right, "→")
+  :up    => (:up, "↑")
+  :down  => (:down, "↓")
 }
 
 fn show_report(scene: Scene, warnings: [Warning]) {
@@ -102,13 +124,24 @@ fn show_heading(plan: Plan, app: App, walk: Walk) {
 
 fn show_walk(plan: Plan, app: App, walk: Walk) {
   staging = walk.staging(plan)
+  var picture = Picture { figures: walk.figures(plan), you: walk.role }, prompt = "Off book"
+  if app.help is not :off_book {
+    picture.mark = staging.cue.marks[walk.role]
+    picture.watched = staging.cue.speaker
+    prompt = wording.instruction(plan.scene, staging, walk.role)
+  }
+
+  if app.help is :route {
+    picture.trail = traffic.advice(plan.scene, staging, walk.role, walk.square, walk.step).squares
+    prompt.add(" · next: {step_name(walk.square, picture.trail.get(1) else walk.square)}")
+  }
+
   show_heading(plan, app, walk)
   ui.row(height: :fill, () => {
     is_repeat = app.practice.progress[walk.passage].standing is :troublesome
     title = plan.scene.passages[walk.passage].title + if is_repeat { ", again" } else { "" }
-    picture = Picture { figures: walk.figures(plan), you: walk.role, watched: staging.cue.speaker }
     show_stage(plan.scene, title, picture)
-    show_cast(plan.scene, walk.role)
+    show_legend(plan.scene, picture, staging.cue.speaker)
   })
 
   title = "Cue {walk.cue + 1} of {plan.passages[walk.passage].size}"
@@ -120,21 +153,37 @@ fn show_walk(plan: Plan, app: App, walk: Walk) {
     )
     ui.row(gap: 2, () => {
       ui.label(steps_left(staging, walk.step), width: :fill)
-      ui.label(wording.instruction(plan.scene, staging, walk.role), style: Style { color: :yellow })
+      ui.label(prompt, style: Style { color: :yellow })
     })
   })
 }
 
-fn show_cast(scene: Scene, you: Size) {
-  ui.panel("Cast", width: :fixed(side_width), () => {
-    for role, member in scene.cast {
-      look = floor_plan.figure(scene, role, is_you: role == you)
-      ui.styled_text(
-        [Run { text: look.text, style: look.style }, Run { text: " {member.name}" }],
-        wraps: false,
-      )
-    }
+fn step_name(from: Square, to: Square) -> Str {
+  step = Step.all.first_where(each => from.after(each) == to) else panic("routes go by steps")
+  key_for(step).1
+}
+
+fn show_legend(scene: Scene, picture: Picture, speaker: Size?) {
+  ui.panel("", width: :fixed(side_width), padding: (1, 0), () => {
+    ui.column(height: :fill, () => {
+      for role, member in scene.cast {
+        look = floor_plan.figure(scene, role, is_you: role == picture.you)
+        legend_entry(look, member.name + if speaker == role { " speaks" } else { "" })
+      }
+    })
+
+    if picture.mark is not none { legend_entry(floor_plan.your_mark, "your mark") }
+    if not picture.trail.is_empty() { legend_entry(floor_plan.your_way, "a way there") }
+    if picture.watched is not none { legend_entry(floor_plan.keep_clear, "hides the speaker") }
+    if not scene.seats.is_empty() { legend_entry(floor_plan.listed_seat, "a listed seat") }
   })
+}
+
+fn legend_entry(look: Look, meaning: Str) {
+  ui.styled_text(
+    [Run { text: look.text, style: look.style }, Run { text: " {meaning}" }],
+    wraps: false,
+  )
 }
 
 // Says at once how the step that she has just taken went.
@@ -159,7 +208,7 @@ fn show_notes(plan: Plan, app: App, walk: Walk) {
   ui.row(height: :fill, () => {
     picture = Picture { figures: walk.figures(plan), you: walk.role }
     show_stage(plan.scene, plan.scene.passages[walk.passage].title, picture)
-    show_cast(plan.scene, walk.role)
+    show_legend(plan.scene, picture, none)
   })
 
   verdict = if walk.notes.is_empty() {

@@ -104,6 +104,28 @@ test "the sightlines to a speaker are drawn, and stepping into one is noted" {
   expect sitting.press(right.repeat(4)).contains("✗ Hid Ben from the stalls.")
 }
 
+test "she can be shown her way, or just her mark, or nothing" {
+  var sitting = Sitting(study + "cue 4 Ben: Well.\nmove Ann to C3")
+  with_route = sitting.press("\r")
+  expect with_route.contains("3  ·  • [ ]") and with_route.contains("Go to C3 · next: →")
+
+  with_mark = sitting.press("h")
+  expect with_mark.contains("3  ·  · [ ]") and not with_mark.contains("next:")
+
+  off_book = sitting.press("h")
+  expect not off_book.contains("[ ]") and not off_book.contains("C3")
+  expect sitting.press("h") == with_route
+}
+
+test "the way is found again when she strays, even if it's too late" {
+  var sitting = Sitting(study + "cue 3 Ben: Well.\nmove Ann to B2")
+  expect sitting.press("\r" + down).contains("next: ")
+  expect sitting.press(right).contains("next: ↑")
+
+  var late = Sitting(study + "cue 2 Ben: Well.\nmove Ann to C3\nmove Ben to E2\ncue 1 (Dusk)")
+  expect late.press("\r\r   ").contains("Stay at C3 · next: →")
+}
+
 test "a passage can be set aside as she walks it, or from its notes" {
   var sitting = Sitting(two_passages)
   ending = sitting.press("\rx x")
