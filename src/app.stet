@@ -14,6 +14,7 @@ pub type App {
   pub readonly screen: Screen,
   pub readonly practice: Practice,
   pub readonly help: Help = :route,
+  pub readonly is_holding: Bool = false,  // standing still until the cue, with no key for each step
   pub selected_role: Size = 0,
 }
 
@@ -28,16 +29,18 @@ pub fn App.new(plan: Plan) -> App {
   }
 }
 
-// Leaves a screen that she has only had to read or choose from.
+// Goes on to the next screen, or in a walk, to the next cue.
 pub fn App.go_on(edit self, plan: Plan) {
   match @screen {
     :report(_) => @screen = :casting
     :casting | :notes(_) => @start_next_passage(plan)
-    :walking(_) | :finished => {}
+    :walking(_) => @is_holding = true
+    :finished => {}
   }
 }
 
 fn App.start_next_passage(edit self, plan: Plan) {
+  @is_holding = false
   @screen = match @practice.queue.first() {
     some(passage) => :walking(Walk(plan, @selected_role, passage))
     none => :finished
@@ -45,6 +48,7 @@ fn App.start_next_passage(edit self, plan: Plan) {
 }
 
 pub fn App.take_step(edit self, plan: Plan, step: Step) {
+  @is_holding = false
   if edit @screen is :walking(walk) {
     walk.take_step(plan, step)
     if walk.is_over(plan) {
@@ -52,6 +56,12 @@ pub fn App.take_step(edit self, plan: Plan, step: Step) {
       @screen = :notes(walk)
     }
   }
+}
+
+// Stands for one step of a hold.
+pub fn App.keep_holding(edit self, plan: Plan) {
+  @take_step(plan, :stay)
+  @is_holding = @screen is :walking(walk) and walk.step > 0
 }
 
 // Takes the passage that's on the screen out of practice.

@@ -17,6 +17,9 @@ const side_width = 26
 // A cue with more steps than this isn't given a dot for each.
 const max_dots = 30
 
+// How long each step takes while she holds her position, so that she can watch the others move.
+const hold_pace = 200ms
+
 const bold = Style { bold: true }
 const faint = Style { dim: true }
 const good = Style { color: :green }
@@ -39,7 +42,7 @@ pub fn show(plan: Plan, edit app: App) {
         [
           Run { text: "←↑↓→", style: bold },
           Run { text: " step  ", style: faint },
-          Run { text: "Space", style: bold },
+          Run { text: "space", style: bold },
           Run { text: " stand", style: faint },
         ],
         wraps: false,
@@ -56,6 +59,8 @@ fn handle_keys(plan: Plan, edit app: App) {
       if ui.is_pressed(key_for(step).0) { app.take_step(plan, step) }
     }
 
+    if ui.is_pressed(:enter, help: "hold") { app.go_on(plan) }
+    if app.is_holding and ui.every("hold", hold_pace) { app.keep_holding(plan) }
     if ui.is_pressed(:char('h'), help: change_of_help(app.help)) { app.change_help() }
   } else if app.screen is not :finished {
     if ui.is_pressed(:enter, help: "go on") { app.go_on(plan) }

@@ -25,6 +25,15 @@ fn Sitting.press(edit self, keys: Str) -> Text {
   @session.render((edit provider) => with ui.View = edit provider { show(@plan, edit @app) }).text()
 }
 
+fn Sitting.wait(edit self, beats: Size) -> Text {
+  for _ in 0..beats {
+    _ = @press("")
+    @session.advance(hold_pace)
+  }
+
+  @press("")
+}
+
 const up = "\x1b[A"
 const down = "\x1b[B"
 const right = "\x1b[C"
@@ -126,6 +135,22 @@ test "the way is found again when she strays, even if it's too late" {
   expect late.press("\r\r   ").contains("Stay at C3 · next: →")
 }
 
+test "Enter holds her position as far as the cue, and no farther" {
+  var sitting = Sitting(study + "cue 3 (Dawn)\ncue 5 (Noon)")
+  _ = sitting.press("\r\r")
+  expect sitting.wait(1).contains("2 steps to the cue")
+  screen = sitting.wait(9)
+  expect screen.contains("✓ On your mark.") and screen.contains("5 steps to the cue")
+}
+
+test "a step of her own ends a hold" {
+  var sitting = Sitting(study + "cue 9 (Dawn)")
+  _ = sitting.press("\r\r")
+  _ = sitting.wait(2)
+  _ = sitting.press(down)
+  expect sitting.wait(9).contains("6 steps to the cue")
+}
+
 test "a passage can be set aside as she walks it, or from its notes" {
   var sitting = Sitting(two_passages)
   ending = sitting.press("\rx x")
@@ -133,11 +158,12 @@ test "a passage can be set aside as she walks it, or from its notes" {
 }
 
 test "no run of keys breaks the screen, at any size" (choices: List<u8>, columns: u8, rows: u8) {
-  keys = [up, down, left, right, " ", " ", "\r", "\r", "x", "\t"]
+  keys = [up, down, left, right, " ", " ", "\r", "\r", "x", "h", "\t"]
   var sitting = Sitting(two_passages)
   sitting.session.resize((columns % 100, rows % 30))
   for choice in choices.first_items(40) {
     _ = sitting.press(keys[choice % keys.size])
+    _ = sitting.wait(choice % 3)
     if sitting.app.screen is :walking(walk) { expect sitting.app.practice.queue[0] == walk.passage }
     if sitting.app.screen is :finished { expect sitting.app.practice.queue.is_empty() }
   }
