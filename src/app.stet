@@ -16,6 +16,7 @@ pub type App {
   pub readonly help: Help = :route,
   pub readonly is_holding: Bool = false,  // standing still until the cue, with no key for each step
   pub selected_role: Size = 0,
+  pub selected_note: Size = 0,
 }
 
 pub fn App.new(plan: Plan) -> App {
@@ -53,6 +54,7 @@ pub fn App.take_step(edit self, plan: Plan, step: Step) {
     walk.take_step(plan, step)
     if walk.is_over(plan) {
       @practice.finish_walk(has_notes: not walk.notes.is_empty())
+      @selected_note = 0
       @screen = :notes(walk)
     }
   }

@@ -31,7 +31,7 @@ pub fn show(plan: Plan, edit app: App) {
     :report(warnings) => show_report(plan.scene, warnings)
     :casting => show_casting(plan.scene, edit app)
     :walking(walk) => show_walk(plan, app, walk)
-    :notes(walk) => show_notes(plan, app, walk)
+    :notes(walk) => show_notes(plan, edit app, walk)
     :finished => show_finished(plan.scene, app)
   }
 
@@ -146,7 +146,7 @@ fn show_walk(plan: Plan, app: App, walk: Walk) {
     is_repeat = app.practice.progress[walk.passage].standing is :troublesome
     title = plan.scene.passages[walk.passage].title + if is_repeat { ", again" } else { "" }
     show_stage(plan.scene, title, picture)
-    show_legend(plan.scene, picture, staging.cue.speaker)
+    show_legend(plan.scene, picture)
   })
 
   title = "Cue {walk.cue + 1} of {plan.passages[walk.passage].size}"
@@ -168,18 +168,21 @@ fn step_name(from: Square, to: Square) -> Str {
   key_for(step).1
 }
 
-fn show_legend(scene: Scene, picture: Picture, speaker: Size?) {
+fn show_legend(scene: Scene, picture: Picture) {
   ui.panel("", width: :fixed(side_width), padding: (1, 0), () => {
     ui.column(height: :fill, () => {
       for role, member in scene.cast {
         look = floor_plan.figure(scene, role, is_you: role == picture.you)
-        legend_entry(look, member.name + if speaker == role { " speaks" } else { "" })
+        legend_entry(look, member.name + if picture.watched == role { " speaks" } else { "" })
       }
     })
 
     if picture.mark is not none { legend_entry(floor_plan.your_mark, "your mark") }
     if not picture.trail.is_empty() { legend_entry(floor_plan.your_way, "a way there") }
-    if picture.watched is not none { legend_entry(floor_plan.keep_clear, "hides the speaker") }
+    if picture.watched is some(speaker) and speaker != picture.you {
+      legend_entry(floor_plan.keep_clear, "hides the speaker")
+    }
+
     if not scene.seats.is_empty() { legend_entry(floor_plan.listed_seat, "a listed seat") }
   })
 }
@@ -208,12 +211,22 @@ fn steps_left(staging: Staging, taken: Size) -> Text {
   "{dots}{left.with_noun("step", "steps")} to the cue"
 }
 
-fn show_notes(plan: Plan, app: App, walk: Walk) {
+// The stage goes back to the moment of whichever note is selected.
+fn show_notes(plan: Plan, edit app: App, walk: Walk) {
+  var picture = Picture { figures: walk.figures(plan), you: walk.role }
+  var stage_title = plan.scene.passages[walk.passage].title
+  if walk.notes.get(app.selected_note) is some(note) {
+    cue = plan.passages[walk.passage][note.cue].cue
+    picture.figures = walk.figures_at(plan, note)
+    picture.watched = cue.speaker
+    picture.mark = cue.marks[walk.role]
+    stage_title = wording.script_line(plan.scene, cue)
+  }
+
   show_heading(plan, app, walk)
   ui.row(height: :fill, () => {
-    picture = Picture { figures: walk.figures(plan), you: walk.role }
-    show_stage(plan.scene, plan.scene.passages[walk.passage].title, picture)
-    show_legend(plan.scene, picture, none)
+    show_stage(plan.scene, stage_title, picture)
+    show_legend(plan.scene, picture)
   })
 
   verdict = if walk.notes.is_empty() {
@@ -225,7 +238,7 @@ fn show_notes(plan: Plan, app: App, walk: Walk) {
   title = "{verdict} · {walk.marks_met} of {walk.cue.with_noun("mark", "marks")} met"
   ui.panel(title, height: :fixed(7), padding: (1, 0), () => {
     if walk.notes.is_empty() { return ui.label("✓ No notes.", style: good) }
-    ui.scroll_list("notes", walk.notes.size, i => {
+    app.selected_note = ui.list("notes", walk.notes.size, app.selected_note, i => {
       note = walk.notes[i]
       ui.text("Cue {note.cue + 1}, step {note.step}: {wording.note(plan, walk, note)}")
     })

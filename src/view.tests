@@ -101,8 +101,8 @@ test "a missed mark is noted, and its passage comes around again" {
 test "a collision is shown as it happens, and is in the notes" {
   var sitting = Sitting(study + "cue 6 (Dusk)")
   expect sitting.press("\r" + up).contains("✗ Walked into the wall at A1.")
-  _ = sitting.press(right + up + right + right)
-  screen = sitting.press(right)
+  _ = sitting.press(right + up + right + right + right)
+  screen = sitting.press(down)
   expect screen.contains(">!<")
   expect screen.contains("Cue 1, step 6: Collided with Ben. Missed your mark, A2.")
 }
@@ -149,6 +149,14 @@ test "a step of her own ends a hold" {
   _ = sitting.wait(2)
   _ = sitting.press(down)
   expect sitting.wait(9).contains("6 steps to the cue")
+}
+
+test "choosing a note shows its moment" {
+  var sitting = Sitting(two_passages)
+  first = sitting.press("\r" + down + " " + right)
+  expect first.contains("Ben: Come in.") and first.contains("3 YOU ·  ·  · Ben")
+  second = sitting.press(down)
+  expect second.contains("Ann: Thank you.") and second.contains("3  · YOU ·  · Ben")
 }
 
 test "a passage can be set aside as she walks it, or from its notes" {

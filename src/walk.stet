@@ -79,9 +79,17 @@ pub fn Walk.staging(self, plan: Plan) -> read Staging {
 // Where everyone is: she where she has walked, and the others where the director has them.
 pub fn Walk.figures(self, plan: Plan) -> List<Square> {
   staging = @staging(plan)
-  step = if @is_over(plan) { staging.steps } else { @step }
+  positions(staging, if @is_over(plan) { staging.steps } else { @step }, @role, @square)
+}
+
+// Where everyone was when she was given a note.
+pub fn Walk.figures_at(self, plan: Plan, note: Note) -> List<Square> {
+  positions(plan.passages[@passage][note.cue], note.step, @role, note.square)
+}
+
+fn positions(staging: Staging, step: Size, her_role: Size, her_square: Square) -> List<Square> {
   List.filled_by(staging.routes.size, role => {
-    if role == @role { @square } else { staging.position(role, step) }
+    if role == her_role { her_square } else { staging.position(role, step) }
   })
 }
 
