@@ -3,6 +3,7 @@
 // Reads a scene file, and rehearses it on the terminal until the actor quits.
 import cli
 import io
+import printf
 import screen_io { ScreenIo }
 import system
 import terminal
@@ -11,6 +12,7 @@ import ./app { App }
 import ./plan { Plan }
 import ./scene_file
 import ./view
+import ./wording
 
 // Walks you through your moves in the scene that's set down in the text file SCENE.
 data Options { file: cli.File }
@@ -33,6 +35,14 @@ fn run_on_screen(plan: Plan, edit app: App) -> ui.Ending {
   ending
 }
 
+// Nothing is saved, so this leaves her a record of what to work on next time.
+fn print_progress(plan: Plan, app: App) {
+  if app.practice.progress.all(progress => progress.standing is :unwalked) { return }
+  for i, progress in app.practice.progress {
+    Console.print(printf.replace_control_chars(wording.progress(plan.scene.passages[i], progress)))
+  }
+}
+
 fn report_mistake(mistake: scene_file.Mistake) -> u8 {
   place = if mistake.line_number is some(number) { "line {number}: " } else { "" }
   io.report(1, "walk-your-part: {system.unquoted_line(place + mistake.message)}")
@@ -47,6 +57,7 @@ fn main() -> u8 {
     return io.report(1, "walk-your-part: can't use the terminal: {e}")
   }
 
+  print_progress(plan, app)
   match ending {
     :quit => 0
     :interrupted => 130  // as a shell reports Ctrl-C

@@ -27,6 +27,17 @@ test "q quits, and the terminal is put back" {
   expect Stdout.out.contains("Study")
 }
 
+test "how each passage went is printed at the end" {
+  run_as_written()
+  Fs.files["scene.txt"] = copy (small_scene + "\npassage Two\x1b\ncue 1 (Dusk)").bytes
+  Stdin.after(1s, "\r\x1b[C")
+  Stdin.after(2s, "q")
+  expect main() == 0
+  expect Stdout.out.ends_with(
+    "Opening: needs more practice, after 1 walk\nTwo\u{fffd}: not walked yet\n"
+  )
+}
+
 test "Ctrl-C isn't a success" {
   run_as_written()
   Stdin.after(1s, "\x03")

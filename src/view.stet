@@ -251,7 +251,7 @@ fn show_finished(scene: Scene, app: App) {
     ui.scroll_list("passages", scene.passages.size, i => {
       progress = app.practice.progress[i]
       style = if progress.standing is :learned { good } else { faint }
-      ui.text("{scene.passages[i].title}: {wording.progress(progress)}", style: style)
+      ui.text(wording.progress(scene.passages[i], progress), style: style)
     })
   })
 }

@@ -2,7 +2,7 @@
 import ./judge { Fault }
 import ./plan { Plan }
 import ./practice { Progress }
-import ./scene { Cue, Scene }
+import ./scene { Cue, Passage, Scene }
 import ./staging { Staging }
 import ./walk { Note, Walk }
 
@@ -38,12 +38,14 @@ fn fault(scene: Scene, staging: Staging, role: Size, what: Fault) -> Text {
   }
 }
 
-pub fn progress(so_far: Progress) -> Text {
+pub fn progress(passage: Passage, so_far: Progress) -> Text {
   walks = so_far.walks.with_noun("walk", "walks")
-  match so_far.standing {
+  outcome = match so_far.standing {
     :unwalked => "not walked yet"
     :troublesome => "needs more practice, after {walks}"
     :learned => "learned in {walks}"
     :set_aside => "set aside"
   }
+
+  "{passage.title}: {outcome}"
 }

@@ -10,4 +10,4 @@ terminal.type("\r ")
 terminal.wait_for("Missed")
 terminal.type("\r" + RIGHT + "\r")
 terminal.wait_for("learned")
-terminal.quit()
+assert "Opening: learned in 2 walks" in terminal.quit()
