@@ -73,16 +73,27 @@ test "she's warned of a clash only if she can't avoid it, and always if she can'
   if not is_warned { expect not clean_endings(plan).is_empty() }
 }
 
-test "following the advice earns no notes, if any way does" (direction: Direction) {
-  plan = crowded(direction)
-  var walk = Walk(plan, 0, 0)
+fn advised_walk(plan: Plan, role: Size, passage: Size) -> Walk {
+  var walk = Walk(plan, role, passage)
   while not walk.is_over(plan) {
-    next = traffic.advice(plan.scene, walk.staging(plan), 0, walk.square, walk.step).at(1)
-    walk.take_step(
-      plan,
-      Step.all.first_where(step => walk.square.after(step) == next) else panic("a leap"),
-    )
+    next = traffic.advice(plan.scene, walk.staging(plan), role, walk.square, walk.step).at(1)
+    step = Step.all.first_where(each => walk.square.after(each) == next) else panic("a leap")
+    walk.take_step(plan, step)
   }
 
+  walk
+}
+
+test "following the advice earns no notes, if any way does" (direction: Direction) {
+  plan = crowded(direction)
+  walk = advised_walk(plan, 0, 0)
   expect walk.marks_met == 1 and walk.notes.is_empty() == not clean_endings(plan).is_empty()
+}
+
+const sample_scene: Str = embed "../scenes/the-will.txt"
+
+test "the sample scene has nothing to report, and each part can be walked cleanly" {
+  plan = planned(sample_scene)
+  expect report.warnings(plan).is_empty()
+  expect advised_walk(plan, each(0..3), each(0..3)).notes.is_empty()
 }
