@@ -9,6 +9,15 @@ import ./traffic
 pub data Warning { line_number: Int, message: Text }
 
 pub fn warnings(plan: Plan) -> List<Warning> {
+  // No long move is left out.
+  claim every passage in plan.passages {
+    every staging in passage {
+      every role in 0..staging.routes.size {
+        if staging.is_too_long(role) { result.has(long_move(plan.scene, staging, role)) }
+      }
+    }
+  }
+
   var found = List<Warning>()
   for passage in plan.passages {
     for staging in passage {

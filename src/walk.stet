@@ -28,6 +28,7 @@ pub fn Walk.is_over(self, plan: Plan) -> Bool { @cue == plan.passages[@passage].
 // Takes her step, and the scene advances by one with her.
 pub fn Walk.take_step(edit self, plan: Plan, step: Step) {
   require @passage < plan.passages.size and @cue < plan.passages[@passage].size
+  require @role < plan.passages[@passage][@cue].cue.marks.size
   spec current = plan.passages[old @passage][old @cue]
   spec is_cue = old @step + 1 == current.steps
 
