@@ -19,3 +19,22 @@ SPEC.md leaves these open. Each has the answer that the program gives today.
 4. Every collision of mine is noted, and I never walk through the set or off the stage.
 5. The others are on their marks at every cue, whatever I do.
 6. A passage that went wrong comes around again, until I walk it cleanly or set it aside myself.
+
+## Other rules
+- A mistake in the file, or a mark that the set walls off, is named with its line, and the program
+  exits with 1 before it takes over the screen.
+- Names are matched whatever their case. A place's name wins over a square that's spelled the same.
+- Cues before the first `passage` form one called "Opening".
+- Each passage starts with everyone, including her, where the director has them. Within a passage
+  she carries on from wherever she really is.
+- A move's length is that of the shortest way around the set. If it's people who leave no way in
+  time, that's reported as a collision.
+- Someone with a move takes the quickest way that collides with nobody and keeps the speaker in
+  view, waiting or going around if there are steps to spare. Failing that they avoid collisions, and
+  failing that they go straight to their mark. Routes are improved for one person at a time, so a
+  clash that only two people changing together could avoid is still reported.
+- People don't stop each other: a collision is noted, and both carry on. The set and the edge of the
+  stage do stop her, which costs the step and earns a note.
+- Hiding is judged after every step of a line. A sightline that only touches the corner of her
+  square isn't blocked. She's blamed even if another actor is on the same sightline.
+- Any note at all sends a passage to the back of the queue. A clean walk counts with any help.
