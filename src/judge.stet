@@ -1,6 +1,6 @@
 // What can go wrong on one step.
 import ./scene { Scene }
-import ./sightline { hides, passes_through }
+import ./sightline { hides }
 import ./square { Square }
 import ./staging { Staging }
 
@@ -17,6 +17,13 @@ pub data Stride { role: Size, number: Size, from: Square, aim: Square, to: Squar
 
 // Two people collide if they end a step on one square, or if they walk through each other.
 pub fn collides(staging: Staging, stride: Stride, other: Size) -> Bool {
+  require other < staging.routes.size
+  claim {
+    route = staging.routes[other]
+    is_swap = (stride.from, stride.to) == (route.at(stride.number), route.at(stride.number - 1))
+    result == (other != stride.role and (stride.to == route.at(stride.number) or is_swap))
+  }
+
   was = staging.position(other, stride.number - 1)
   now = staging.position(other, stride.number)
   other != stride.role and (stride.to == now or (stride.to == was and stride.from == now))
@@ -53,11 +60,21 @@ pub fn faults(scene: Scene, staging: Staging, stride: Stride) -> List<Fault> {
       seat < scene.seats.size
         and staging.cue.speaker is some(speaker)
         and speaker != stride.role
-        and passes_through(
+        and hides(
+          scene.stage,
           scene.seats[seat].square,
           staging.routes[speaker].at(stride.number),
           stride.to,
         )
+    }
+  }
+
+  // Nor does it go unnoticed when she does hide the speaker.
+  claim every index, seat in scene.seats {
+    if staging.cue.speaker is some(speaker) and speaker != stride.role {
+      if hides(scene.stage, seat.square, staging.routes[speaker].at(stride.number), stride.to) {
+        result.has(:hid_speaker(index))
+      }
     }
   }
 

@@ -1,6 +1,7 @@
 // The actor's way through one passage, and the notes that she's given on it.
 import ./judge { Fault, Stride }
 import ./plan { Plan }
+import ./route { is_one_step }
 import ./square { Square, Step }
 import ./staging { Staging }
 
@@ -38,6 +39,7 @@ pub fn Walk.take_step(edit self, plan: Plan, step: Step) {
   claim (@cue, @step) == if is_cue { (old @cue + 1, 0) } else { (old @cue, old @step + 1) }
 
   // She moves one square at most, and only onto the floor.
+  claim is_one_step(old @square, @square)
   claim @square
     == if plan.scene.stage.floor.has((old @square).after(step)) {
       (old @square).after(step)
