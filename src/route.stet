@@ -23,17 +23,39 @@ pub spec fn is_one_step(a: Square, b: Square) -> Bool {
   (a.column - b.column).abs() + (a.row - b.row).abs() <= 1
 }
 
+// Some route gets there in `steps` steps or fewer.
+pub spec fn can_walk(stage: Stage, from: Square, to: Square, steps: Int) -> Bool {
+  any route: Route {
+    leads(stage, route, from, to) and route.squares.size - 1 <= steps
+  }
+}
+
 // A route around the set with the fewest steps, or none if the set leaves no way through.
 pub fn shortest(stage: Stage, from: Square, to: Square) -> Route? {
   claim if result is some(route) { leads(stage, route, from, to) }
+  claim if result is some(route) { not can_walk(stage, from, to, route.steps() - 1) }
+  claim if result is none and stage.floor.has(from) {
+    every route: Route { not leads(stage, route, from, to) }
+  }
 
   distances = distances_to(stage, to, from)
+  prove every route: Route {
+    if leads(stage, route, from, to) and (stage.floor.has(from) or from == to) {
+      distances.get(from) is some(distance) and distance <= route.squares.size - 1
+    }
+  } by {
+    is_no_shortcut(stage, distances, route, from, to, 0)
+  }
+
   var squares: List<Square> = [from], here = from
   while here != to {
     invariant squares.size > 0 and squares[0] == from and squares[squares.size - 1] == here
     invariant every i in 1..squares.size {
       stage.floor.has(squares[i]) and is_one_step(squares[i - 1], squares[i])
     }
+
+    invariant here == from and squares.size == 1
+      or distances.has(from) and distances.get(here) == distances[from] - (squares.size - 1)
 
     distance = try distances.get(here)
     closer = Step.all
@@ -51,11 +73,39 @@ pub fn shortest(stage: Stage, from: Square, to: Square) -> Route? {
 
 // Searches breadth first, and stops once it has reached `farthest`.
 fn distances_to(stage: Stage, goal: Square, farthest: Square) -> Map<Square, Int> {
+  claim result.get(goal) == 0
+  claim every square, _ in result { square == goal or stage.floor.has(square) }
+  claim is_searched(stage, result, farthest)
+
   var distances = Map.of_pairs([(goal, 0)]), queue = Deque<(Square, Int)>()
   queue.push_back((goal, 0))
+  spec var level = 0  // the distance of the latest square to leave the queue
   while not distances.has(farthest) {
+    invariant distances.get(goal) == 0
+    invariant every known, _ in distances { known == goal or stage.floor.has(known) }
+    invariant is_in_order(queue.items(), level)
+    invariant every known, steps in distances {
+      steps <= level + 1
+        and (queue.items().has((known, steps)) or has_spread(stage, distances, known, steps))
+    }
+
     (square, distance) = queue.pop_front() else break
-    for step in Step.all {
+    spec level = distance
+    for done, step in Step.all {
+      invariant distances.get(goal) == 0
+      invariant every known, _ in distances { known == goal or stage.floor.has(known) }
+      invariant is_in_order(queue.items(), level)
+      invariant every known, steps in distances {
+        steps <= level + 1
+          and ((known, steps) == (square, distance)
+            or queue.items().has((known, steps))
+            or has_spread(stage, distances, known, steps))
+      }
+
+      invariant every earlier in Step.all[..done] {
+        if stage.floor.has(square.after(earlier)) { distances.has(square.after(earlier)) }
+      }
+
       next = square.after(step)
       if stage.floor.has(next) and not distances.has(next) {
         distances[next] = distance + 1
@@ -65,6 +115,56 @@ fn distances_to(stage: Stage, goal: Square, farthest: Square) -> Map<Square, Int
   }
 
   distances
+}
+
+// The nearest squares come first, and each is at `level` or one step beyond it.
+spec fn is_in_order(queue: [(Square, Int)], level: Int) -> Bool {
+  every i in 0..queue.size {
+    level <= queue[i].1 <= level + 1 and every j in i..queue.size { queue[i].1 <= queue[j].1 }
+  }
+}
+
+// Each floor square beside this one has been found, at most one step farther off.
+spec fn has_spread(
+  stage: Stage,
+  distances: Map<Square, Int>,
+  square: Square,
+  distance: Int,
+) -> Bool {
+  every next in stage.floor {
+    if is_one_step(square, next) { distances.get(next) is some(steps) and steps <= distance + 1 }
+  }
+}
+
+// The search has spread from every square that could lead to `farthest` any sooner.
+spec fn is_searched(stage: Stage, distances: Map<Square, Int>, farthest: Square) -> Bool {
+  every square, distance in distances {
+    if not distances.has(farthest) or distance + 1 < distances[farthest] {
+      has_spread(stage, distances, square, distance)
+    }
+  }
+}
+
+// No route beats the search from its square at `index` on, unless the search had stopped by then.
+proof fn is_no_shortcut(
+  stage: Stage,
+  distances: Map<Square, Int>,
+  route: Route,
+  from: Square,
+  to: Square,
+  index: Int,
+) {
+  require distances.get(to) == 0 and is_searched(stage, distances, from)
+  require leads(stage, route, from, to) and (stage.floor.has(from) or from == to)
+  require 0 <= index < route.squares.size
+
+  spec left = route.squares.size - 1 - index
+  claim (distances.get(route.squares[index]) is some(steps) and steps <= left)
+    or (distances.has(from) and distances[from] <= left)
+
+  decreases route.squares.size - index
+
+  if index + 1 < route.squares.size { is_no_shortcut(stage, distances, route, from, to, index + 1) }
 }
 
 // A crossing that starts once `first_step` steps of a cue have gone by, and is due to end by
