@@ -1,5 +1,5 @@
 // How the cast gets through one cue, step by step.
-import ./route { Route, leads, shortest }
+import ./route { Route, can_walk, leads, shortest }
 import ./scene { Cue, Steps }
 import ./square { Square }
 import ./stage { Stage }
@@ -15,6 +15,20 @@ pub type Staging {
   claim @routes.size == @cue.marks.size and @needs.size == @cue.marks.size
   // Everyone has arrived by the cue.
   claim every role, route in @routes { route.steps() <= @steps and route.end() == @cue.marks[role] }
+  // A cue is stretched as far as its longest move needs, and no farther.
+  claim @steps >= @cue.steps and every need in @needs { need <= @steps }
+  claim @steps == @cue.steps or @needs.has(@steps)
+
+// Each role walks over the floor from its square in `starts` to its mark, and is said to need just
+// as many steps as the shortest way around the set takes.
+pub spec fn is_staged(staging: Staging, stage: Stage, starts: [Square]) -> Bool {
+  starts.size == staging.routes.size and every role, start in starts {
+    mark = staging.cue.marks[role]
+    leads(stage, staging.routes[role], start, mark)
+      and can_walk(stage, start, mark, staging.needs[role])
+      and not can_walk(stage, start, mark, staging.needs[role] - 1)
+  }
+}
 
 // The set leaves this role no way to its mark, however many steps it has.
 pub data WalledOff { role: Size }
@@ -22,7 +36,19 @@ pub data WalledOff { role: Size }
 // Sends each role by a shortest route, from its square in `starts`.
 pub fn Staging.direct(stage: Stage, starts: [Square], cue: Cue) -> Staging {
   require starts.size == cue.marks.size
-  claim if succeeds { result.cue == cue }
+  claim if succeeds { result.cue == cue and is_staged(result, stage, starts) }
+
+  // A move is called too long exactly when no route at all fits its allotted steps.
+  claim if succeeds {
+    every role, start in starts {
+      result.is_too_long(role) == not can_walk(stage, start, cue.marks[role], cue.steps)
+    }
+  }
+
+  // A cue is refused only if someone has no way to their mark.
+  claim if fails WalledOff { role } and stage.floor.has(starts[role]) {
+    every route: Route { not leads(stage, route, starts[role], cue.marks[role]) }
+  }
 
   // A move that isn't called too long really can be walked in its allotted steps.
   claim if succeeds {
