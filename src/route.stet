@@ -182,21 +182,31 @@ pub fn quickest(
   errand: Errand,
   is_allowed: fn(Size, Square, Square) -> Bool,
 ) -> Route? {
+  claim if result is some(route) {
+    leads(stage, route, errand.from, errand.to)
+      and (route.steps() == 0 or errand.first_step + route.steps() <= errand.last_step)
+  }
+
   if not is_allowed(errand.last_step, errand.to, errand.to) { return none }
   var frontier = Heap<Visit>(), visited = List<Visit>(), seen = Set<(Square, Size)>()
   start = Visit { square: errand.from, step: errand.first_step, walked: 0, previous: none }
   frontier.push(start, (a, b) => errand.rank(a) < errand.rank(b))
   loop {
+    invariant is_trail(stage, errand, visited)
+    invariant every waiting in frontier.items() { follows(stage, errand, visited, waiting) }
+
     visit = try frontier.pop((a, b) => errand.rank(a) < errand.rank(b))
 
     // Once the others have settled, one time is like another, which keeps a long cue cheap.
     if not seen.add((visit.square, min(visit.step, errand.settled_step))) { continue }
     visited.push(visit)
     if visit.square == errand.to and errand.can_stay(visit.step, is_allowed) {
-      return retrace(visited)
+      return retrace(proof_only(stage), proof_only(errand), visited)
     }
 
     for step in Step.all {
+      invariant every waiting in frontier.items() { follows(stage, errand, visited, waiting) }
+
       square = visit.square.after(step)
       is_in_time = visit.step + 1 + square.steps_to(errand.to) <= errand.last_step
       if is_in_time
@@ -225,10 +235,38 @@ fn Errand.can_stay(self, arrival: Size, is_allowed: fn(Size, Square, Square) -> 
   true
 }
 
+// This visit is the errand's start, or one step over the floor from an earlier visit, and in time.
+spec fn follows(stage: Stage, errand: Errand, earlier: [Visit], visit: Visit) -> Bool {
+  index = visit.previous else return visit.square == errand.from and visit.step == errand.first_step
+  index < earlier.size
+    and stage.floor.has(visit.square)
+    and is_one_step(earlier[index].square, visit.square)
+    and visit.step == earlier[index].step + 1
+    and visit.step <= errand.last_step
+}
+
+spec fn is_trail(stage: Stage, errand: Errand, visited: [Visit]) -> Bool {
+  every visit in visited { follows(stage, errand, visited, visit) }
+}
+
 // The route to the last of these visits.
-fn retrace(visited: [Visit]) -> Route {
+fn retrace(stage: ProofOnly<Stage>, errand: ProofOnly<Errand>, visited: [Visit]) -> Route {
+  proved require visited.size > 0 and is_trail(stage, errand, visited)
+  spec last = visited[visited.size - 1]
+  claim leads(stage, result, errand.from, last.square)
+  claim errand.first_step + result.steps() == last.step
+
   var visit = visited[visited.size - 1], squares: List<Square> = [visit.square]
   while visit.previous is some(index) {
+    invariant follows(stage, errand, visited, visit)
+    invariant squares.size > 0
+      and squares[0] == last.square
+      and squares[squares.size - 1] == visit.square
+    invariant visit.step + squares.size - 1 == last.step
+    invariant every i in 1..squares.size {
+      stage.floor.has(squares[i - 1]) and is_one_step(squares[i], squares[i - 1])
+    }
+
     visit = visited[index]
     squares.push(visit.square)
   }

@@ -30,6 +30,8 @@ pub spec fn is_staged(staging: Staging, stage: Stage, starts: [Square]) -> Bool 
   }
 }
 
+pub spec fn Staging.starts(self) -> [Square] { @routes.map(route => route.squares[0]) }
+
 // The set leaves this role no way to its mark, however many steps it has.
 pub data WalledOff { role: Size }
 
@@ -84,8 +86,12 @@ pub fn Staging.position(self, role: Size, step: Size) -> Square {
 // The step after which nobody moves.
 pub fn Staging.settled_step(self) -> Size { @routes.map(route => route.steps()).max() else 0 }
 
-pub fn Staging.reroute(edit self, role: Size, take route: Route) {
+// A detour starts where the role does, and goes over the floor to its mark in time for the cue.
+pub fn Staging.reroute(edit self, stage: ProofOnly<Stage>, role: Size, take route: Route) {
   require role < @routes.size and route.steps() <= @steps and route.end() == @cue.marks[role]
+  proved require leads(stage, route, @routes[role].squares[0], @cue.marks[role])
+  proved require route.steps() <= @steps
+  claim self == Staging { ..old self, routes: (old @routes).with_item_at(role, route) }
 
   @routes[role] = route
 }

@@ -1,11 +1,11 @@
 // The director only says where people end up. This finds them ways there that keep them out of each
 // other's way, and out of the sightlines, as a cast would.
 import ./judge { Stride }
-import ./route { Errand, Route, quickest, shortest }
+import ./route { Errand, Route, leads, quickest, shortest }
 import ./scene { Scene }
 import ./sightline { hides }
 import ./square { Square }
-import ./staging { Staging }
+import ./staging { Staging, is_staged }
 
 // What a route has to avoid.
 type Care =
@@ -15,6 +15,9 @@ type Care =
 // Reroutes whoever has a move and is in trouble, until nobody can do better alone. That ends, since
 // each change leaves fewer collisions, or as many and fewer steps on which a speaker is hidden.
 pub fn untangle(scene: Scene, edit staging: Staging) {
+  proved require is_staged(staging, scene.stage, staging.starts())
+  claim is_staged(staging, scene.stage, (old staging).starts()) and staging.cue == old staging.cue
+
   // The speaker comes last, so that it's the others who give way if they can.
   movers = List
     .filled_by(staging.routes.size, role => role)
@@ -25,7 +28,7 @@ pub fn untangle(scene: Scene, edit staging: Staging) {
     has_changed = false
     for role in movers {
       if better_route(scene, staging, role) is some(better) {
-        staging.reroute(role, better)
+        staging.reroute(proof_only(scene.stage), role, better)
         has_changed = true
       }
     }
@@ -33,6 +36,11 @@ pub fn untangle(scene: Scene, edit staging: Staging) {
 }
 
 fn better_route(scene: Scene, staging: Staging, role: Size) -> Route? {
+  claim if result is some(route) {
+    leads(scene.stage, route, staging.routes[role].squares[0], staging.cue.marks[role])
+      and route.steps() <= staging.steps
+  }
+
   for care in [Care.everything, Care.collisions] {
     if strides(staging, role).all(stride => is_clear(scene, staging, stride, care)) { return none }
     if clear_route(scene, staging, role, staging.position(role, 0), 0, care) is some(found) {
@@ -52,6 +60,8 @@ pub fn advice(
   square: Square,
   steps_taken: Size,
 ) -> Route {
+  claim leads(scene.stage, result, square, staging.cue.marks[role])
+
   clear_route(scene, staging, role, square, steps_taken, :everything)
     else clear_route(scene, staging, role, square, steps_taken, :collisions)
     else shortest(scene.stage, square, staging.cue.marks[role])
@@ -74,6 +84,11 @@ fn clear_route(
   first_step: Size,
   care: Care,
 ) -> Route? {
+  claim if result is some(route) {
+    leads(scene.stage, route, start, staging.cue.marks[role])
+      and (route.steps() == 0 or first_step + route.steps() <= staging.steps)
+  }
+
   errand = Errand {
     from: start,
     to: staging.cue.marks[role],
