@@ -2,16 +2,60 @@
 import ./traffic
 import ./scene { Scene }
 import ./scene_file { Mistake }
-import ./staging { Staging }
+import ./square { Square }
+import ./staging { Staging, is_staged, is_walled_off }
 
 // `passages` has a Staging for each cue of each of the scene's passages.
 pub type Plan { pub readonly scene: Scene, pub readonly passages: List<List<Staging>> }
+  claim @passages.size == @scene.passages.size
+  claim every passage, stagings in @passages {
+    stagings.size == @scene.passages[passage].cues.size and is_planned(@scene, passage, stagings)
+  }
+
+// These stage a passage's cues in order, each from where the cue before left everyone.
+pub spec fn is_planned(scene: Scene, passage: Int, stagings: [Staging]) -> Bool {
+  0 <= passage < scene.passages.size
+    and stagings.size <= scene.passages[passage].cues.size
+    and every cue, staging in stagings {
+      staging.cue == scene.passages[passage].cues[cue]
+        and is_staged(staging, scene.stage, positions_before(scene, passage, cue))
+    }
+}
+
+// Where the director has everyone as a cue begins: on their marks for the cue before, whichever
+// passage that's in, or else where the scene opens.
+pub spec fn positions_before(scene: Scene, passage: Int, cue: Int) -> [Square] {
+  decreases passage
+
+  if scene.passages.get(passage)?.cues.get(cue - 1) is some(before) { return before.marks }
+  earlier = scene.passages.get(passage - 1) else return scene.cast.map(role => role.start)
+  positions_before(scene, passage - 1, earlier.cues.size)
+}
 
 pub fn Plan.of(take scene: Scene) -> Plan {
+  claim if succeeds { identical(result.scene, scene) }
+
+  // A scene is refused only if someone has no way to a mark.
+  claim if fails {
+    any index, passage in scene.passages {
+      any number, cue in passage.cues {
+        is_walled_off(scene.stage, positions_before(scene, index, number), cue)
+      }
+    }
+  }
+
   var passages = List<List<Staging>>(), starts = scene.cast.map(role => role.start)
-  for passage in scene.passages {
+  for index, passage in scene.passages {
+    invariant passages.size == index and starts == positions_before(scene, index, 0)
+    invariant every earlier, done in passages {
+      done.size == scene.passages[earlier].cues.size and is_planned(scene, earlier, done)
+    }
+
     var stagings = List<Staging>()
-    for cue in passage.cues {
+    for number, cue in passage.cues {
+      invariant stagings.size == number and starts == positions_before(scene, index, number)
+      invariant is_planned(scene, index, stagings)
+
       var staging = Staging.direct(scene.stage, starts, cue) catch e {
         name = scene.cast[e.role].name
         message = "the set leaves {name} no way to {scene.describe(cue.marks[e.role])}"

@@ -45,3 +45,15 @@ test "a mark that hides the speaker is reported" {
   expect reported("seat the stalls at A6\ncue 9 Ann: Well.")
     == ["8: Sightline: Ben hides the speaker from the stalls, at A3 on step 1."]
 }
+
+test "however many passages there are, each starts from where the one before left off" {
+  corridor = "|.........\nrole Ann at A1\n"
+  var shuffles = ""
+  for square in ["B1", "C1", "D1", "E1", "F1", "G1"] {
+    shuffles.add("passage To {square}\ncue 1 (Dusk)\nmove Ann to {square}\n")
+  }
+
+  found = warnings(planned(corridor + shuffles + "passage Back\ncue 1 (Dawn)\nmove Ann to A1"))
+  expect found.map(warning => warning.message)
+    == ["Too long: Ann needs 6 steps from G1 to A1, and has 1. Practice allows 6."]
+}

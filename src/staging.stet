@@ -35,6 +35,14 @@ pub spec fn Staging.starts(self) -> [Square] { @routes.map(route => route.square
 // The set leaves this role no way to its mark, however many steps it has.
 pub data WalledOff { role: Size }
 
+// Someone starts off the floor, or has no route at all to their mark.
+pub spec fn is_walled_off(stage: Stage, starts: [Square], cue: Cue) -> Bool {
+  starts.size == cue.marks.size and any role, start in starts {
+    not stage.floor.has(start)
+      or every route: Route { not leads(stage, route, start, cue.marks[role]) }
+  }
+}
+
 // Sends each role by a shortest route, from its square in `starts`.
 pub fn Staging.direct(stage: Stage, starts: [Square], cue: Cue) -> Staging {
   require starts.size == cue.marks.size
