@@ -1,5 +1,6 @@
 // A scene with every move worked out.
 import ./traffic
+import ./route { can_walk }
 import ./scene { Scene }
 import ./scene_file { Mistake }
 import ./square { Square }
@@ -71,4 +72,18 @@ pub fn Plan.of(take scene: Scene) -> Plan {
   }
 
   Plan { scene, passages }
+}
+
+// In a finished plan, detours and all, a move is too long exactly when the scene as it's written
+// leaves no way to make it in its allotted steps.
+pub proof fn too_long_means_no_way_in_time(plan: Plan, passage: Size, cue: Size, role: Size) {
+  require passage < plan.passages.size and cue < plan.passages[passage].size
+
+  spec written = plan.scene.passages[passage].cues[cue]
+
+  require role < written.marks.size
+
+  spec start = positions_before(plan.scene, passage, cue)[role]
+  claim plan.passages[passage][cue].is_too_long(role)
+    == not can_walk(plan.scene.stage, start, written.marks[role], written.steps)
 }
