@@ -39,6 +39,20 @@ const down = "\x1b[B"
 const right = "\x1b[C"
 const left = "\x1b[D"
 
+// Goes down a list, and returns those of `wanted` that come into view, in the order that they do.
+fn Sitting.scroll_through(edit self, wanted: [Text]) -> List<Text> {
+  var seen = List<Text>(), screen = @press("")
+  for _ in 0..=2 * wanted.size {
+    for line in screen.lines() {
+      if wanted.first_where(text => line.contains(text)) is some(text) { seen.push_unique(text) }
+    }
+
+    screen = @press(down)
+  }
+
+  seen
+}
+
 test "she picks her part beside the opening positions" {
   var sitting = Sitting(study + "cue 1 (Dawn)")
   screen = sitting.press("")
@@ -53,6 +67,33 @@ test "a long move is reported before anything else" {
   expect screen.contains("line 7     Too long: Ben needs 3 steps from E1 to B1, and has 2.")
   expect not screen.contains("Which part")
   expect sitting.press("\r").contains("Which part")
+}
+
+test "every long move is shown, in order, however far she has to scroll" {
+  count = each(2, 3, 40)
+  var cues = "", expected = List<Text>()
+  for i in 0..count {
+    (from, to) = if i % 2 == 0 { ("E1", "B1") } else { ("B1", "E1") }
+    cues.add("passage Part {i}\ncue 2 (Dusk)\nmove Ben to {to}\n")
+    place = "line {8 + 3 * i}".pad_end(10)
+    expected.push("{place} Too long: Ben needs 3 steps from {from} to {to}, and has 2.")
+  }
+
+  var sitting = Sitting(study + cues)
+  expect sitting.press("").contains("Before you start: {count} things")
+  expect sitting.scroll_through(expected) == expected
+}
+
+test "a long move is shown among the other warnings, whoever makes it" {
+  cues = "seat the stalls at A6\ncue 1 Ann: Well.\nmove Ben to A3\ncue 9 (Dusk)\nmove Ann to A3"
+  expected: List<Text> = [
+    "line 8     Too long: Ben needs 6 steps from E1 to A3, and has 1.",
+    "line 8     Sightline: Ben hides the speaker from the stalls, at A3 on",
+    "line 10    Collision: Ann runs into Ben at A3 on step 1.",
+  ]
+
+  var sitting = Sitting(study + cues)
+  expect sitting.scroll_through(expected) == expected
 }
 
 const two_passages = study + """
@@ -105,6 +146,13 @@ test "a collision is shown as it happens, and is in the notes" {
   screen = sitting.press(down)
   expect screen.contains(">!<")
   expect screen.contains("Cue 1, step 6: Collided with Ben. Missed your mark, A2.")
+}
+
+test "every note is listed, however far she has to scroll" {
+  var sitting = Sitting(study + "cue 12 (Dusk)")
+  _ = sitting.press("\r" + up.repeat(12))
+  expected = List.filled_by(12, i => "Cue 1, step {i + 1}: Walked into the wall at A1.")
+  expect sitting.scroll_through(expected) == expected
 }
 
 test "the sightlines to a speaker are drawn, and stepping into one is noted" {
