@@ -1,6 +1,6 @@
 // The actor's way through one passage, and the notes that she's given on it.
 import ./judge { Fault, Stride }
-import ./plan { Plan }
+import ./plan { Plan, positions_before }
 import ./route { is_one_step }
 import ./square { Square, Step }
 import ./staging { Staging }
@@ -18,13 +18,22 @@ pub type Walk {
   pub readonly marks_met: Size = 0,
   pub readonly notes: List<Note> = [],
 }
+  // Each cue that has gone by is either a mark met or a note, so a clean walk has met them all.
+  claim @marks_met + @notes.count(note => note.faults.has(:missed_mark)) == @cue
 
 // She starts where the director has her as the passage opens.
 pub fn Walk.new(plan: Plan, role: Size, passage: Size) -> Walk {
+  claim result == Walk { role, passage, square: result.square }
+  claim positions_before(plan.scene, passage, 0).get(role) == result.square
+
   Walk { role, passage, square: plan.passages[passage][0].position(role, 0) }
 }
 
-pub fn Walk.is_over(self, plan: Plan) -> Bool { @cue == plan.passages[@passage].size }
+pub fn Walk.is_over(self, plan: Plan) -> Bool {
+  claim result == (@cue == plan.scene.passages[@passage].cues.size)
+
+  @cue == plan.passages[@passage].size
+}
 
 // Takes her step, and the scene advances by one with her.
 pub fn Walk.take_step(edit self, plan: Plan, step: Step) {
@@ -32,6 +41,8 @@ pub fn Walk.take_step(edit self, plan: Plan, step: Step) {
   require @role < plan.passages[@passage][@cue].cue.marks.size
   spec current = plan.passages[old @passage][old @cue]
   spec is_cue = old @step + 1 == current.steps
+
+  claim @role == old @role and @passage == old @passage
 
   // A mark is met exactly when she's on it at its cue.
   claim @marks_met
@@ -81,6 +92,22 @@ pub fn Walk.staging(self, plan: Plan) -> read Staging {
 
 // Where everyone is: she where she has walked, and the others where the director has them.
 pub fn Walk.figures(self, plan: Plan) -> List<Square> {
+  claim result.size == @staging(plan).cue.marks.size
+  claim every role, square in result {
+    if role == @role {
+      square == @square
+    } else {
+      @is_over(plan) or square == plan.passages[@passage][@cue].routes[role].at(@step)
+    }
+  }
+
+  // Wherever she has got to, the others are on their marks when a cue comes.
+  claim if @cue > 0 and @step == 0 {
+    every role, mark in plan.scene.passages[@passage].cues[@cue - 1].marks {
+      role == @role or result[role] == mark
+    }
+  }
+
   staging = @staging(plan)
   positions(staging, if @is_over(plan) { staging.steps } else { @step }, @role, @square)
 }
