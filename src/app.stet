@@ -1,5 +1,5 @@
 // Which screen the actor is on, and what takes her to the next.
-import ./plan { Plan }
+import ./plan { Plan, positions_before }
 import ./practice { Practice }
 import ./report { Warning }
 import ./square { Step }
@@ -18,10 +18,26 @@ pub type App {
   pub selected_role: Size = 0,
   pub selected_note: Size = 0,
 }
+  // She walks the passage that's next, it's still to come if she has notes on it, and practice ends
+  // only when nothing is left.
+  claim match @screen {
+    :walking(walk) => @practice.queue.first() == walk.passage
+    :notes(walk) => @practice.queue.has(walk.passage) == not walk.notes.is_empty()
+    :finished => @practice.queue.is_empty()
+    :report(_) | :casting => true
+  }
+  // Unless she sets it aside, a passage leaves practice only by a walk with no notes at all.
+  claim every method except [set_aside] {
+    every passage in old @practice.queue {
+      @practice.queue.has(passage)
+        or (@screen is :notes(walk) and walk.passage == passage and walk.notes.is_empty())
+    }
+  }
 
 pub fn App.new(plan: Plan) -> App {
   // If there's anything to report, that comes first.
   claim if not report.warnings(plan).is_empty() { result.screen == :report(report.warnings(plan)) }
+  claim result.practice.queue == range_list(0, plan.scene.passages.size)
 
   warnings = report.warnings(plan)
   App {
@@ -32,23 +48,66 @@ pub fn App.new(plan: Plan) -> App {
 
 // Goes on to the next screen, or in a walk, to the next cue.
 pub fn App.go_on(edit self, plan: Plan) {
+  claim @practice == old @practice
+  claim match old @screen {
+    :report(_) => @screen is :casting
+    :casting | :notes(_) => @is_at_next_passage(plan)
+    :walking(_) => @screen == old @screen and @is_holding
+    :finished => @screen is :finished
+  }
+
   match @screen {
     :report(_) => @screen = :casting
-    :casting | :notes(_) => @start_next_passage(plan)
+    :casting | :notes(_) => {
+      @is_holding = false
+      @screen = next_passage(plan, @practice, @selected_role)
+    }
     :walking(_) => @is_holding = true
     :finished => {}
   }
 }
 
-fn App.start_next_passage(edit self, plan: Plan) {
-  @is_holding = false
-  @screen = match @practice.queue.first() {
-    some(passage) => :walking(Walk(plan, @selected_role, passage))
+// She's about to walk the first passage in the queue from its start, if there's one left.
+spec fn App.is_at_next_passage(self, plan: Plan) -> Bool {
+  passage = @practice.queue.first() else return @screen is :finished
+  @screen is :walking(walk)
+    and (walk.role, walk.passage, walk.cue, walk.step) == (@selected_role, passage, 0, 0)
+    and walk.notes.is_empty()
+    and positions_before(plan.scene, passage, 0).get(walk.role) == walk.square
+    and not @is_holding
+}
+
+fn next_passage(plan: Plan, practice: Practice, role: Size) -> Screen {
+  match practice.queue.first() {
+    some(passage) => :walking(Walk(plan, role, passage))
     none => :finished
   }
 }
 
+// The walk as it would be after one more step, for claims.
+fn stepped(plan: Plan, take walk: Walk, step: Step) -> Walk {
+  walk.take_step(plan, step)
+  walk
+}
+
 pub fn App.take_step(edit self, plan: Plan, step: Step) {
+  // She takes the step that she asked for, and a walk that ends with any note goes to the back of
+  // the queue.
+  claim if old @screen is :walking(before) {
+    after = stepped(plan, before, step)
+    if after.cue == plan.scene.passages[before.passage].cues.size {
+      @screen == :notes(after)
+        and @practice.queue
+          == old @practice.queue[1..] + if after.notes.is_empty() { [] } else { [before.passage] }
+    } else {
+      @screen == :walking(after) and @practice == old @practice
+    }
+  } else {
+    @screen == old @screen and @practice == old @practice
+  }
+
+  claim not @is_holding
+
   @is_holding = false
   if edit @screen is :walking(walk) {
     walk.take_step(plan, step)
@@ -62,15 +121,32 @@ pub fn App.take_step(edit self, plan: Plan, step: Step) {
 
 // Stands for one step of a hold.
 pub fn App.keep_holding(edit self, plan: Plan) {
+  // She stays where she is, and the hold lasts until the cue, and no longer.
+  claim if old @screen is :walking(before) {
+    is_cue = before.step + 1 == plan.passages[before.passage][before.cue].steps
+    (@screen is :walking(after) | :notes(after))
+      and after == stepped(plan, before, :stay)
+      and after.square == before.square
+      and @is_holding == not is_cue
+  }
+
   @take_step(plan, :stay)
   @is_holding = @screen is :walking(walk) and walk.step > 0
 }
 
 // Takes the passage that's on the screen out of practice.
 pub fn App.set_aside(edit self, plan: Plan) {
+  claim if old @screen is :walking(walk) | :notes(walk) {
+    @practice.queue == (old @practice.queue).filter(passage => passage != walk.passage)
+      and @is_at_next_passage(plan)
+  } else {
+    @screen == old @screen and @practice == old @practice
+  }
+
   if @screen is :walking(walk) | :notes(walk) {
     @practice.set_aside(walk.passage)
-    @start_next_passage(plan)
+    @is_holding = false
+    @screen = next_passage(plan, @practice, @selected_role)
   }
 }
 

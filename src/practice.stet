@@ -20,6 +20,7 @@ pub type Practice { pub readonly queue: List<Size>, pub readonly progress: List<
 
 pub fn Practice.new(passage_count: Size) -> Practice {
   claim result.queue.size == passage_count and every i, passage in result.queue { passage == i }
+  claim result.progress == List.filled(passage_count, Progress { standing: :unwalked, walks: 0 })
 
   var practice = Practice { queue: [], progress: [] }
   for passage in 0..passage_count {
@@ -36,6 +37,8 @@ pub fn Practice.finish_walk(edit self, has_notes: Bool) {
   spec walked = old @queue[0]
   claim @queue == old @queue[1..] + if has_notes { [walked] } else { [] }
   claim @progress[walked].standing == if has_notes { :troublesome } else { :learned }
+  claim @progress[walked].walks == old @progress[walked].walks + 1
+  claim @progress == (old @progress).with_item_at(walked, @progress[walked])
 
   passage = @queue.remove(0)
   if has_notes { @queue.push(passage) }
@@ -47,6 +50,9 @@ pub fn Practice.finish_walk(edit self, has_notes: Bool) {
 pub fn Practice.set_aside(edit self, passage: Size) {
   require passage < @progress.size
   claim @queue == (old @queue).filter(each => each != passage)
+  claim @progress[passage].standing
+    == if (old @queue).has(passage) { :set_aside } else { old @progress[passage].standing }
+  claim @progress == (old @progress).with_item_at(passage, @progress[passage])
 
   @queue.retain(each => each != passage)
   if @progress[passage].standing.is_due { @progress[passage].standing = :set_aside }

@@ -139,6 +139,25 @@ test "a missed mark is noted, and its passage comes around again" {
     and ending.contains("Parting: learned in 1 walk")
 }
 
+test "any one kind of note brings a passage around, however often she has walked it" {
+  (keys, note, marks_met) = each(
+    (" " + down, "step 2: Missed your mark, B2.", 0),
+    (left + right, "step 1: Collided with Cy.", 1),
+    (right + left, "step 1: Hid Ben from the stalls.", 1),
+    (up + " ", "step 1: Walked into the furniture at B1.", 1),
+  )
+  set = "|.T.\n|...\n|...\nseat the stalls at C5\n"
+  cast = "role Ann at B2\nrole Ben at C1\nrole Cy at A2\n"
+  var sitting = Sitting(set + cast + "cue 2 Ben: Well.")
+  for _ in 0..12 {
+    screen = sitting.press("\r" + keys)
+    expect screen.contains("This passage will come around again · {marks_met} of 1 mark met")
+    expect screen.contains(note) and screen.count("Cue 1, step") == 1
+  }
+
+  expect sitting.press("\r  \r").contains("Opening: learned in 13 walks")
+}
+
 test "a collision is shown as it happens, and is in the notes" {
   var sitting = Sitting(study + "cue 6 (Dusk)")
   expect sitting.press("\r" + up).contains("✗ Walked into the wall at A1.")
@@ -189,6 +208,14 @@ test "Enter holds her position as far as the cue, and no farther" {
   expect sitting.wait(1).contains("2 steps to the cue")
   screen = sitting.wait(9)
   expect screen.contains("✓ On your mark.") and screen.contains("5 steps to the cue")
+}
+
+test "a hold lasts to the end of a long line" {
+  var sitting = Sitting(study + "cue 45 (Dawn)\ncue 5 (Noon)")
+  _ = sitting.press("\r\r")
+  expect sitting.wait(44).contains(" 1 step to the cue")
+  screen = sitting.wait(9)
+  expect screen.contains("✓ On your mark.") and screen.contains("○○○○○  5 steps to the cue")
 }
 
 test "a step of her own ends a hold" {
