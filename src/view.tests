@@ -1,4 +1,7 @@
 // A Session runs the view with no terminal.
+import random
+import ./model { Rehearsal, Script }
+import ./report
 import ./samples { planned }
 
 const study = """
@@ -250,4 +253,69 @@ test "no run of keys breaks the screen, at any size" (choices: List<u8>, columns
     if sitting.app.screen is :walking(walk) { expect sitting.app.practice.queue[0] == walk.passage }
     if sitting.app.screen is :finished { expect sitting.app.practice.queue.is_empty() }
   }
+}
+
+const arrows: List<((Int, Int), Text)> = [
+  ((0, 0), " "),
+  ((-1, 0), left),
+  ((1, 0), right),
+  ((0, -1), up),
+  ((0, 1), down),
+]
+
+fn expect_as_modeled(screen: Str, rehearsal: Rehearsal) {
+  for phrase in rehearsal.phrases() { expect screen.contains(phrase) }
+  if not rehearsal.is_walking() { return }
+  lines = screen.lines()
+  expect lines[lines.size - 7].trim_prefix("│").trim_suffix("│").trim() == rehearsal.last_step()
+  for ((column, row), figure) in rehearsal.drawn_figures() {
+    expect lines[3 + row].char_list()[5 + 3 * column..][..3] == figure.char_list()
+  }
+}
+
+test "a random scene reports just the long moves that a plain model finds" (seed: u64) {
+  var rng = random.new(seed)
+  script = Script.new(edit rng)
+  reported = report.warnings(planned(script.text)).map(each => "{each.line_number}: {each.message}")
+  expect reported.filter(warning => warning.contains("Too long")) == script.long_moves
+}
+
+test "every screen of a random rehearsal agrees with a plain model" (seed: u64) {
+  set_time_limit(120s)
+  var rng = random.new(seed)
+  script = Script.new(edit rng)
+  role = rng.below(model.cast.size)
+  var sitting = Sitting(script.text), rehearsal = Rehearsal(script, role)
+  sitting.session.resize((170, 24))
+  if not script.long_moves.is_empty() { expect sitting.press("").contains("Before you start") }
+  if sitting.app.screen is :report(_) { _ = sitting.press("\r") }
+  var key = down.repeat(role) + "\r"
+  while not rehearsal.is_finished() {
+    rehearsal.start_walk()
+    expect_as_modeled(sitting.press(key), rehearsal)
+
+    // She mostly keeps to the director's route, so that some walks are clean.
+    while rehearsal.is_walking() and rng.below(40) > 0 {
+      offset = if rng.below(8) > 0 {
+        rehearsal.planned_step(sitting.plan)
+      } else {
+        arrows[rng.below(5)].0
+      }
+
+      (_, arrow) = arrows.first_where(each => each.0 == offset) else panic("a leap")
+      rehearsal.take_step(sitting.plan, offset)
+      expect_as_modeled(sitting.press(arrow), rehearsal)
+    }
+
+    key = if rehearsal.is_walking() or (rehearsal.has_notes() and rng.below(4) == 0) {
+      "x"
+    } else {
+      "\r"
+    }
+
+    if key == "x" { rehearsal.set_aside() }
+  }
+
+  ending = sitting.press(key)
+  for outcome in rehearsal.summary() { expect ending.contains(outcome) }
 }

@@ -1,0 +1,237 @@
+// A slow, plain rehearsal of a random scene, written from SPEC.md and NOTES.md. It takes nothing
+// from the program but the ways that the others walk between their marks.
+import random
+import ./plan { Plan }
+
+// A column and a row, from 0.
+type Point = (Int, Int)
+
+const drawing: List<Text> = [".....", ".T.#.", ".....", "..#.."]
+const seats: List<Point> = [(0, 6), (4, 5)]
+pub const cast: List<Text> = ["Ann", "Ben", "Cy"]
+
+fn name(point: Point) -> Text { "{"ABCDE"[point.0..point.0 + 1]}{point.1 + 1}" }
+
+fn squares_drawn_as(symbol: u8) -> List<Point> {
+  List.filled_by(20, i => (i % 5, i / 5)).filter(((x, y)) => drawing[y][x] == symbol)
+}
+
+const floor = squares_drawn_as('.')
+const walls = squares_drawn_as('#')
+const furniture = squares_drawn_as('T')
+
+fn fewest_steps(from: Point, to: Point) -> Int {
+  var reached: List<Point> = [from], steps = 0
+  while not reached.has(to) {
+    reached = floor.filter(a => reached.any(b => (a.0 - b.0).abs() + (a.1 - b.1).abs() <= 1))
+    steps += 1
+  }
+
+  steps
+}
+
+// Tries points along the line, in 200ths of it, which is fine enough for a stage of this size.
+fn is_on_line(seat: Point, speaker: Point, square: Point) -> Bool {
+  for part in 0..=200 {
+    x = (seat.0 - square.0) * 200 + (speaker.0 - seat.0) * part
+    y = (seat.1 - square.1) * 200 + (speaker.1 - seat.1) * part
+    if x.abs() < 100 and y.abs() < 100 { return true }
+  }
+
+  false
+}
+
+// `steps` is how long the line lasts in practice.
+data Line { speaker: Int?, steps: Int, starts: List<Point>, marks: List<Point> }
+
+// `text` is the scene's file, and `long_moves` has what the report should say of them.
+pub type Script { pub text: Text, pub long_moves: List<Text> = [], passages: List<List<Line>> = [] }
+
+pub fn Script.new(edit rng: random.Rng) -> Script {
+  var script = Script { text: drawing.map(row => "|{row}\n").join("") }
+  var positions: List<Point> = [(0, 0), (2, 1), (4, 3)]
+  for i, seat in seats { script.text.add("seat seat {i} at {name(seat)}\n") }
+  for role, start in positions { script.text.add("role {cast[role]} at {name(start)}\n") }
+  for passage in 0..1 + rng.below(7) {
+    script.text.add("passage Part {passage}\n")
+    var lines = List<Line>()
+    for _ in 0..1 + rng.below(3) {
+      line = script.add_cue(edit rng, positions)
+      positions = line.marks
+      lines.push(line)
+    }
+
+    script.passages.push(lines)
+  }
+
+  script
+}
+
+fn Script.add_cue(edit self, edit rng: random.Rng, starts: List<Point>) -> Line {
+  line_number = @text.count("\n") + 1
+  allotted = 1 + rng.below(5)
+  speaker: Int? = if rng.below(2) == 0 { rng.below(cast.size) } else { none }
+  @text.add("cue {allotted} {speaker.map(role => "{cast[role]}: Well.") else "(Dusk)"}\n")
+  var marks = copy starts
+  for role in 0..cast.size {
+    if rng.below(2) == 0 { continue }
+    marks[role] = floor[rng.below(floor.size)]
+    @text.add("move {cast[role]} to {name(marks[role])}\n")
+  }
+
+  needs = List.filled_by(cast.size, role => fewest_steps(starts[role], marks[role]))
+  steps = max(allotted, needs.max() else 0)
+  for role, need in needs {
+    if need <= allotted { continue }
+    @long_moves.push(
+      "{line_number}: Too long: {cast[role]} needs {need} steps from {name(starts[role])} to "
+        + "{name(marks[role])}, and has {allotted}. Practice allows {steps}."
+    )
+  }
+
+  Line { speaker, steps, starts, marks }
+}
+
+// `figures` has where everyone is, and `verdict` what she was told of her last step. `notes` has
+// those of the walk of `passage`, which is under way or has just ended.
+pub type Rehearsal {
+  script: Script,
+  role: Int,
+  queue: List<Int>,
+  outcomes: List<Text>,
+  walks: List<Int>,
+  passage: Int = 0,
+  cue: Int = 0,
+  step: Int = 0,
+  marks_met: Int = 0,
+  figures: List<Point> = [],
+  verdict: Text = "",
+  notes: List<Text> = [],
+}
+
+pub fn Rehearsal.new(take script: Script, role: Int) -> Rehearsal {
+  count = script.passages.size
+  queue = List.filled_by(count, passage => Int(passage))
+  Rehearsal { script, role, queue, outcomes: List.filled(count, ""), walks: List.filled(count, 0) }
+}
+
+pub fn Rehearsal.is_finished(self) -> Bool { @queue.is_empty() }
+
+pub fn Rehearsal.is_walking(self) -> Bool { @cue < @script.passages[@passage].size }
+
+pub fn Rehearsal.has_notes(self) -> Bool { not @notes.is_empty() }
+
+pub fn Rehearsal.start_walk(edit self) {
+  (@passage, @cue, @step, @marks_met, @verdict, @notes) = (@queue[0], 0, 0, 0, "", [])
+  @figures = @script.passages[@passage][0].starts
+}
+
+pub fn Rehearsal.set_aside(edit self) {
+  passage = @passage
+  @queue.retain(other => other != passage)
+  @outcomes[passage] = "set aside"
+}
+
+fn Rehearsal.planned_point(self, plan: Plan, role: Int, step: Int) -> Point {
+  square = plan.passages[@passage][@cue].position(role, step)
+  (square.column, square.row)
+}
+
+// The step that the director's route has her take next.
+pub fn Rehearsal.planned_step(self, plan: Plan) -> Point {
+  (from, to) = (@planned_point(plan, @role, @step), @planned_point(plan, @role, @step + 1))
+  (to.0 - from.0, to.1 - from.1)
+}
+
+pub fn Rehearsal.take_step(edit self, plan: Plan, offset: Point) {
+  line = copy @script.passages[@passage][@cue]
+  before = copy @figures
+  aim = (before[@role].0 + offset.0, before[@role].1 + offset.1)
+  @step += 1
+  is_cue = @step == line.steps
+  @figures = List.filled_by(cast.size, role => {
+    if role == @role {
+      return if floor.has(aim) { aim } else { before[role] }
+    }
+
+    if is_cue { line.marks[role] } else { @planned_point(plan, role, @step) }
+  })
+
+  note = @faults(line, before, aim).join(" ")
+  @verdict = if note != "" { "✗ {note}" } else if is_cue { "✓ On your mark." } else { "" }
+  if note != "" { @notes.push("Cue {@cue + 1}, step {@step}: {note}") }
+  if not is_cue { return }
+  if @figures[@role] == line.marks[@role] { @marks_met += 1 }
+  (@cue, @step) = (@cue + 1, 0)
+  if @is_walking() { return }
+  @walks[@passage] += 1
+  @outcomes[@passage] = "learned in {@walks[@passage].with_noun("walk", "walks")}"
+  @queue.remove(0)
+  if not @notes.is_empty() { @queue.push(@passage) }
+}
+
+fn Rehearsal.faults(self, line: Line, before: [Point], aim: Point) -> List<Text> {
+  var found = List<Text>()
+  here = @figures[@role]
+  if walls.has(aim) {
+    found.push("Walked into the wall at {name(aim)}.")
+  } else if furniture.has(aim) {
+    found.push("Walked into the furniture at {name(aim)}.")
+  } else if not floor.has(aim) {
+    found.push("Nearly walked off the stage.")
+  }
+
+  for other, there in @figures {
+    is_swap = there == before[@role] and here == before[other]
+    if other != @role and (there == here or is_swap) { found.push("Collided with {cast[other]}.") }
+  }
+
+  if line.speaker is some(speaker) and @figures[speaker] != here {
+    for i, seat in seats {
+      is_in_view = not walls.any(wall => is_on_line(seat, @figures[speaker], wall))
+      if is_in_view and is_on_line(seat, @figures[speaker], here) {
+        found.push("Hid {cast[speaker]} from seat {i}.")
+      }
+    }
+  }
+
+  mark = line.marks[@role]
+  if @step == line.steps and here != mark { found.push("Missed your mark, {name(mark)}.") }
+  found
+}
+
+// What the screen says, during a walk or just after it.
+pub fn Rehearsal.phrases(self) -> List<Text> {
+  lines = @script.passages[@passage]
+  heading = "You are {cast[@role]} · {@queue.size.with_noun("passage", "passages")} to go"
+  if not @is_walking() {
+    outcome = if @notes.is_empty() { "A clean walk" } else { "This passage will come around again" }
+    score = "{outcome} · {@marks_met} of {lines.size.with_noun("mark", "marks")} met"
+    return [heading, score] + @notes.first_items(5)
+  }
+
+  line = lines[@cue]
+  verb = if line.starts[@role] == line.marks[@role] { "Stay at" } else { "Go to" }
+  [
+    heading,
+    " Part {@passage}{if @walks[@passage] > 0 { ", again" } else { "" }} ",
+    "Cue {@cue + 1} of {lines.size}",
+    " {(line.steps - @step).with_noun("step", "steps")} to the cue",
+    "{verb} {name(line.marks[@role])}",
+  ]
+}
+
+pub fn Rehearsal.last_step(self) -> Text { @verdict }
+
+// Each figure's square, and how it's drawn.
+pub fn Rehearsal.drawn_figures(self) -> List<(Point, Text)> {
+  List.filled_by(cast.size, role => {
+    point = @figures[role]
+    if @figures.count(other => other == point) > 1 { return (point, ">!<") }
+    (point, if role == @role { "YOU" } else { cast[role].pad_end(3) })
+  })
+}
+
+pub fn Rehearsal.summary(self) -> List<Text> {
+  List.filled_by(@outcomes.size, passage => "Part {passage}: {@outcomes[passage]} ")
+}
