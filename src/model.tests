@@ -7,7 +7,7 @@ import ./plan { Plan }
 type Point = (Int, Int)
 
 const drawing: List<Text> = [".....", ".T.#.", ".....", "..#.."]
-const seats: List<Point> = [(0, 6), (4, 5)]
+const seats: List<Point> = [(0, 6), (4, 5), (1, 7)]
 pub const cast: List<Text> = ["Ann", "Ben", "Cy"]
 
 fn name(point: Point) -> Text { "{"ABCDE"[point.0..point.0 + 1]}{point.1 + 1}" }
@@ -41,8 +41,18 @@ fn is_on_line(seat: Point, speaker: Point, square: Point) -> Bool {
   false
 }
 
+fn hides(seat: Point, speaker: Point, square: Point) -> Bool {
+  square != speaker
+    and is_on_line(seat, speaker, square)
+    and not walls.any(wall => is_on_line(seat, speaker, wall))
+}
+
+fn collide(before: [Point], after: [Point], a: Int, b: Int) -> Bool {
+  a != b and (after[a] == after[b] or (after[a] == before[b] and after[b] == before[a]))
+}
+
 // `steps` is how long the line lasts in practice.
-data Line { speaker: Int?, steps: Int, starts: List<Point>, marks: List<Point> }
+data Line { number: Int, speaker: Int?, steps: Int, starts: List<Point>, marks: List<Point> }
 
 // `text` is the scene's file, and `long_moves` has what the report should say of them.
 pub type Script { pub text: Text, pub long_moves: List<Text> = [], passages: List<List<Line>> = [] }
@@ -89,7 +99,49 @@ fn Script.add_cue(edit self, edit rng: random.Rng, starts: List<Point>) -> Line 
     )
   }
 
-  Line { speaker, steps, starts, marks }
+  Line { number: line_number, speaker, steps, starts, marks }
+}
+
+// What the report should say of the collisions and hidden speakers on the planned routes.
+pub fn Script.clashes(self, plan: Plan) -> List<Text> {
+  var found = List<Text>()
+  for passage, lines in @passages {
+    for cue, line in lines {
+      moments = List.filled_by(line.steps + 1, step => {
+        List.filled_by(cast.size, role => planned_point(plan, passage, cue, role, step))
+      })
+
+      for role in 0..cast.size { found.append(line.clashes(moments, role)) }
+    }
+  }
+
+  found
+}
+
+// Each clash is told once, where it first happens. `moments` has everyone's squares at each step.
+fn Line.clashes(self, moments: [List<Point>], role: Int) -> List<Text> {
+  var first = Map<Text, Text>()
+  for step in 1..moments.size {
+    now = moments[step]
+    moment = "at {name(now[role])} on step {step}."
+    for other in role + 1..cast.size {
+      if not collide(moments[step - 1], now, role, other) { continue }
+      _ = first.get_or_insert("Collision: {cast[role]} runs into {cast[other]}", moment)
+    }
+
+    for i, seat in seats {
+      if @speaker is some(speaker) and hides(seat, now[speaker], now[role]) {
+        _ = first.get_or_insert("Sightline: {cast[role]} hides the speaker from seat {i},", moment)
+      }
+    }
+  }
+
+  first.map((clash, moment) => "{@number}: {clash} {moment}")
+}
+
+fn planned_point(plan: Plan, passage: Int, cue: Int, role: Int, step: Int) -> Point {
+  square = plan.passages[passage][cue].position(role, step)
+  (square.column, square.row)
 }
 
 // `figures` has where everyone is, and `verdict` what she was told of her last step. `notes` has
@@ -133,8 +185,7 @@ pub fn Rehearsal.set_aside(edit self) {
 }
 
 fn Rehearsal.planned_point(self, plan: Plan, role: Int, step: Int) -> Point {
-  square = plan.passages[@passage][@cue].position(role, step)
-  (square.column, square.row)
+  planned_point(plan, @passage, @cue, role, step)
 }
 
 // The step that the director's route has her take next.
@@ -181,17 +232,13 @@ fn Rehearsal.faults(self, line: Line, before: [Point], aim: Point) -> List<Text>
     found.push("Nearly walked off the stage.")
   }
 
-  for other, there in @figures {
-    is_swap = there == before[@role] and here == before[other]
-    if other != @role and (there == here or is_swap) { found.push("Collided with {cast[other]}.") }
+  for other in 0..cast.size {
+    if collide(before, @figures, @role, other) { found.push("Collided with {cast[other]}.") }
   }
 
-  if line.speaker is some(speaker) and @figures[speaker] != here {
+  if line.speaker is some(speaker) {
     for i, seat in seats {
-      is_in_view = not walls.any(wall => is_on_line(seat, @figures[speaker], wall))
-      if is_in_view and is_on_line(seat, @figures[speaker], here) {
-        found.push("Hid {cast[speaker]} from seat {i}.")
-      }
+      if hides(seat, @figures[speaker], here) { found.push("Hid {cast[speaker]} from seat {i}.") }
     }
   }
 

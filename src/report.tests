@@ -1,3 +1,5 @@
+import random
+import ./model { Script }
 import ./samples { planned }
 import ./scene_file { Mistake }
 
@@ -56,4 +58,13 @@ test "however many passages there are, each starts from where the one before lef
   found = warnings(planned(corridor + shuffles + "passage Back\ncue 1 (Dawn)\nmove Ann to A1"))
   expect found.map(warning => warning.message)
     == ["Too long: Ann needs 6 steps from G1 to A1, and has 1. Practice allows 6."]
+}
+
+test "a random scene reports just the long moves and clashes that a plain model finds" (seed: u64) {
+  var rng = random.new(seed)
+  script = Script.new(edit rng)
+  plan = planned(script.text)
+  found = warnings(plan).map(warning => "{warning.line_number}: {warning.message}")
+  expect found.filter(warning => warning.contains("Too long")) == script.long_moves
+  expect found.filter(warning => not warning.contains("Too long")) == script.clashes(plan)
 }

@@ -1,3 +1,5 @@
+import random
+import ./model { Script }
 import ./samples { planned }
 
 // The squares of a role's route on the first cue.
@@ -38,4 +40,21 @@ test "a speaker passes in front of someone who's standing, and not behind" {
 test "if a speaker has to be hidden, people still don't collide" {
   scene = "|...\n|...\nseat the stalls at B6\nrole Ann at A1\nrole Ben at B1\ncue 4 Ben: Well.\nmove Ann to C1"
   expect way(scene, 0) == "A1 A2 B2 C2 C1"
+}
+
+test "when two people's ways cross, it's the speaker who has right of way" {
+  cast = "role Ann at A2\nrole Ben at B1\n"
+  moves = "move Ann to C2\nmove Ben to B3"
+  expect way(room + cast + "cue 3 Ann: Well.\n" + moves, 0) == "A2 B2 C2"
+  expect way(room + cast + "cue 3 Ben: Well.\n" + moves, 1) == "B1 B2 B3"
+}
+
+test "in the end, nobody with a move can do better alone" (seed: u64) {
+  var rng = random.new(seed)
+  plan = planned(Script.new(edit rng).text)
+  for staging in plan.passages.flat_map(passage => passage) {
+    for role, need in staging.needs {
+      if need > 0 { expect better_route(plan.scene, staging, role) is none }
+    }
+  }
 }

@@ -1,7 +1,6 @@
 // A Session runs the view with no terminal.
 import random
 import ./model { Rehearsal, Script }
-import ./report
 import ./samples { planned }
 
 const study = """
@@ -271,13 +270,6 @@ fn expect_as_modeled(screen: Str, rehearsal: Rehearsal) {
   for ((column, row), figure) in rehearsal.drawn_figures() {
     expect lines[3 + row].char_list()[5 + 3 * column..][..3] == figure.char_list()
   }
-}
-
-test "a random scene reports just the long moves that a plain model finds" (seed: u64) {
-  var rng = random.new(seed)
-  script = Script.new(edit rng)
-  reported = report.warnings(planned(script.text)).map(each => "{each.line_number}: {each.message}")
-  expect reported.filter(warning => warning.contains("Too long")) == script.long_moves
 }
 
 test "every screen of a random rehearsal agrees with a plain model" (seed: u64) {
