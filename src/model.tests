@@ -145,7 +145,8 @@ fn planned_point(plan: Plan, passage: Int, cue: Int, role: Int, step: Int) -> Po
 }
 
 // `figures` has where everyone is, and `verdict` what she was told of her last step. `notes` has
-// those of the walk of `passage`, which is under way or has just ended.
+// those of the walk of `passage`, which is under way or has just ended, and `moments` how the
+// stage looked at each.
 pub type Rehearsal {
   script: Script,
   role: Int,
@@ -159,6 +160,7 @@ pub type Rehearsal {
   figures: List<Point> = [],
   verdict: Text = "",
   notes: List<Text> = [],
+  moments: List<List<Text>> = [],
 }
 
 pub fn Rehearsal.new(take script: Script, role: Int) -> Rehearsal {
@@ -176,6 +178,7 @@ pub fn Rehearsal.has_notes(self) -> Bool { not @notes.is_empty() }
 pub fn Rehearsal.start_walk(edit self) {
   (@passage, @cue, @step, @marks_met, @verdict, @notes) = (@queue[0], 0, 0, 0, "", [])
   @figures = @script.passages[@passage][0].starts
+  @moments.clear()
 }
 
 pub fn Rehearsal.set_aside(edit self) {
@@ -210,7 +213,11 @@ pub fn Rehearsal.take_step(edit self, plan: Plan, offset: Point) {
 
   note = @faults(line, before, aim).join(" ")
   @verdict = if note != "" { "✗ {note}" } else if is_cue { "✓ On your mark." } else { "" }
-  if note != "" { @notes.push("Cue {@cue + 1}, step {@step}: {note}") }
+  if note != "" {
+    @notes.push("Cue {@cue + 1}, step {@step}: {note}")
+    @moments.push(picture(line, @figures, @role))
+  }
+
   if not is_cue { return }
   if @figures[@role] == line.marks[@role] { @marks_met += 1 }
   (@cue, @step) = (@cue + 1, 0)
@@ -270,13 +277,33 @@ pub fn Rehearsal.phrases(self) -> List<Text> {
 
 pub fn Rehearsal.last_step(self) -> Text { @verdict }
 
-// Each figure's square, and how it's drawn.
-pub fn Rehearsal.drawn_figures(self) -> List<(Point, Text)> {
-  List.filled_by(cast.size, role => {
-    point = @figures[role]
-    if @figures.count(other => other == point) > 1 { return (point, ">!<") }
-    (point, if role == @role { "YOU" } else { cast[role].pad_end(3) })
+// The rows of the stage as they're drawn now, during a walk.
+pub fn Rehearsal.drawn(self) -> List<Text> {
+  picture(@script.passages[@passage][@cue], @figures, @role)
+}
+
+// The rows of the stage at the moment of each note.
+pub fn Rehearsal.drawn_at_notes(self) -> List<List<Text>> { @moments }
+
+fn picture(line: Line, figures: [Point], you: Int) -> List<Text> {
+  List.filled_by(drawing.size, row => {
+    List.filled_by(drawing[row].size, column => look(line, figures, you, (column, row))).join("")
   })
+}
+
+fn look(line: Line, figures: [Point], you: Int, point: Point) -> Text {
+  if figures.count(other => other == point) > 1 { return ">!<" }
+  if figures.find(point) is some(role) {
+    return if role == you { "YOU" } else { cast[role].pad_end(3) }
+  }
+
+  if walls.has(point) { return "███" }
+  if furniture.has(point) { return "░T░" }
+  if point == line.marks[you] { return "[ ]" }
+  is_in_view = line.speaker is some(speaker)
+    and speaker != you
+    and seats.any(seat => hides(seat, figures[speaker], point))
+  if is_in_view { " × " } else { " · " }
 }
 
 pub fn Rehearsal.summary(self) -> List<Text> {

@@ -204,6 +204,31 @@ test "the way is found again when she strays, even if it's too late" {
   expect late.press("\r\r   ").contains("Stay at C3 · next: →")
 }
 
+const sample_scene: Str = embed "../scenes/the-will.txt"
+
+test "whichever part she takes, pressing the keys that she's shown earns no notes" {
+  shown = [("stand", " "), ("←", left), ("→", right), ("↑", up), ("↓", down)]
+  var sitting = Sitting(sample_scene)
+  var screen = sitting.press(down.repeat(each(0..3)) + "\r")
+  for _ in 0..3 {
+    while shown.first_where(pair => screen.contains("next: {pair.0}")) is some((_, key)) {
+      screen = sitting.press(key)
+    }
+
+    expect screen.contains("A clean walk")
+    screen = sitting.press("\r")
+  }
+
+  expect screen.count("learned in 1 walk") == 3
+}
+
+test "she's shown when to wait, and then when to go" {
+  doorway = "|#.##\n|....\nrole Ann at B1\nrole Ben at D2\n"
+  var sitting = Sitting(doorway + "cue 3 (Dusk)\nmove Ann to B2\nmove Ben to A2")
+  expect sitting.press("\r ").contains("next: stand")
+  expect sitting.press(" ").contains("next: ↓")
+}
+
 test "Enter holds her position as far as the cue, and no farther" {
   var sitting = Sitting(study + "cue 3 (Dawn)\ncue 5 (Noon)")
   _ = sitting.press("\r\r")
@@ -242,6 +267,13 @@ test "a passage can be set aside as she walks it, or from its notes" {
   expect ending.contains("Arrival: set aside") and ending.contains("Parting: set aside")
 }
 
+test "a passage that she has just learned can't be set aside" {
+  var sitting = Sitting(two_passages)
+  clean = sitting.press("\r" + right + "  ")
+  expect clean.contains("A clean walk") and not clean.contains("set aside")
+  expect sitting.press("x") == clean
+}
+
 test "no run of keys breaks the screen, at any size" (choices: List<u8>, columns: u8, rows: u8) {
   keys = [up, down, left, right, " ", " ", "\r", "\r", "x", "h", "\t"]
   var sitting = Sitting(two_passages)
@@ -267,9 +299,11 @@ fn expect_as_modeled(screen: Str, rehearsal: Rehearsal) {
   if not rehearsal.is_walking() { return }
   lines = screen.lines()
   expect lines[lines.size - 7].trim_prefix("│").trim_suffix("│").trim() == rehearsal.last_step()
-  for ((column, row), figure) in rehearsal.drawn_figures() {
-    expect lines[3 + row].char_list()[5 + 3 * column..][..3] == figure.char_list()
-  }
+  expect_stage(screen, rehearsal.drawn())
+}
+
+fn expect_stage(screen: Str, rows: [Text]) {
+  for i, row in rows { expect screen.lines()[3 + i].starts_with("│  {i + 1} {row}") }
 }
 
 test "every screen of a random rehearsal agrees with a plain model" (seed: u64) {
@@ -281,7 +315,9 @@ test "every screen of a random rehearsal agrees with a plain model" (seed: u64) 
   sitting.session.resize((170, 24))
   if not script.long_moves.is_empty() { expect sitting.press("").contains("Before you start") }
   if sitting.app.screen is :report(_) { _ = sitting.press("\r") }
-  var key = down.repeat(role) + "\r"
+
+  // The h takes away her way, which the model doesn't draw, and leaves her mark.
+  var key = down.repeat(role) + "\rh"
   while not rehearsal.is_finished() {
     rehearsal.start_walk()
     expect_as_modeled(sitting.press(key), rehearsal)
@@ -297,6 +333,12 @@ test "every screen of a random rehearsal agrees with a plain model" (seed: u64) 
       (_, arrow) = arrows.first_where(each => each.0 == offset) else panic("a leap")
       rehearsal.take_step(sitting.plan, offset)
       expect_as_modeled(sitting.press(arrow), rehearsal)
+    }
+
+    if not rehearsal.is_walking() {
+      for i, rows in rehearsal.drawn_at_notes() {
+        expect_stage(sitting.press(if i == 0 { "" } else { down }), rows)
+      }
     }
 
     key = if rehearsal.is_walking() or (rehearsal.has_notes() and rng.below(4) == 0) {
