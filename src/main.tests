@@ -63,6 +63,28 @@ test "a mistake in the file is reported with its line" {
   expect Log.lines == ["walk-your-part: line 2: a line can't begin with \"exit\""]
 }
 
+test "a scene that can't be rehearsed is refused before the screen is taken over" {
+  run_as_written()
+  (scene, message) = each(
+    (
+      "|.#.\nrole Ann at A1\ncue 9 (Dawn)\nmove Ann to C1",
+      "line 3: the set leaves Ann no way to C1",
+    ),
+    ("|...", "the scene has no roles"),
+  )
+  Fs.files["scene.txt"] = copy scene.bytes
+  expect main() == 1 and Log.lines == ["walk-your-part: {message}"] and Stdout.out.is_empty()
+}
+
+test "the program opens on the long moves, and waits there" {
+  run_as_written()
+  cues = "\nmove Ann to C1\ncue 1 (Noon)\nmove Ann to A1"
+  Fs.files["scene.txt"] = copy (small_scene + cues).bytes
+  Stdin.after(60s, "q")
+  expect main() == 0 and not Stdout.out.contains("Which")
+  expect Stdout.out.contains("from A1 to C1") and Stdout.out.contains("from C1 to A1")
+}
+
 test "a missing file is reported" {
   run_as_written()
   Fs.files.clear()
