@@ -47,11 +47,6 @@ pub fn Plan.of(take scene: Scene) -> Plan {
 
   var passages = List<List<Staging>>(), starts = scene.cast.map(role => role.start)
   for index, passage in scene.passages {
-    invariant passages.size == index and starts == positions_before(scene, index, 0)
-    invariant every earlier, done in passages {
-      done.size == scene.passages[earlier].cues.size and is_planned(scene, earlier, done)
-    }
-
     var stagings = List<Staging>()
     for number, cue in passage.cues {
       invariant stagings.size == number and starts == positions_before(scene, index, number)

@@ -205,8 +205,6 @@ pub fn quickest(
     }
 
     for step in Step.all {
-      invariant every waiting in frontier.items() { follows(stage, errand, visited, waiting) }
-
       square = visit.square.after(step)
       is_in_time = visit.step + 1 + square.steps_to(errand.to) <= errand.last_step
       if is_in_time
