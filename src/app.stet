@@ -151,6 +151,8 @@ pub fn App.set_aside(edit self, plan: Plan) {
 }
 
 pub fn App.change_help(edit self) {
+  claim self == App { ..old self, help: @help }
+
   @help = match @help {
     :route => :mark
     :mark => :off_book

@@ -7,7 +7,11 @@ pub data Route { squares: List<Square> } where squares.size > 0
 
 pub fn Route.steps(self) -> Size { @squares.size - 1 }
 
-pub fn Route.at(self, step: Size) -> Square { @squares[min(step, @steps())] }
+pub fn Route.at(self, step: Size) -> Square {
+  claim result == (@squares.get(step) else @squares[@squares.size - 1])
+
+  @squares[min(step, @steps())]
+}
 
 pub fn Route.end(self) -> Square { @squares[@steps()] }
 
@@ -39,6 +43,8 @@ pub fn shortest(stage: Stage, from: Square, to: Square) -> Route? {
   }
 
   distances = distances_to(stage, to, from)
+
+  // No route is shorter than the distance that was found, and the loop takes just that many steps.
   prove every route: Route {
     if leads(stage, route, from, to) and (stage.floor.has(from) or from == to) {
       distances.get(from) is some(distance) and distance <= route.squares.size - 1
@@ -84,6 +90,8 @@ fn distances_to(stage: Stage, goal: Square, farthest: Square) -> Map<Square, Int
     invariant distances.get(goal) == 0
     invariant every known, _ in distances { known == goal or stage.floor.has(known) }
     invariant is_in_order(queue.items(), level)
+
+    // Every square that has been found is either waiting its turn or has had it.
     invariant every known, steps in distances {
       steps <= level + 1
         and (queue.items().has((known, steps)) or has_spread(stage, distances, known, steps))
