@@ -121,3 +121,8 @@ test "a move needs a cue, and so does each passage" {
 }
 
 test "any text is read or refused" (text: Text) { _ = mistake_in(text) }
+
+test "a line isn't taken for a stage direction because it opens with one" {
+  expect mistake_in(two_roles + "cue 1 (aside) Ann: Hello")
+    == "5: put the speaker first, like this: cue 4 Nora: (aside) Hello"
+}
