@@ -126,3 +126,20 @@ test "a line isn't taken for a stage direction because it opens with one" {
   expect mistake_in(two_roles + "cue 1 (aside) Ann: Hello")
     == "5: put the speaker first, like this: cue 4 Nora: (aside) Hello"
 }
+
+test "wherever directions are put around a line, it keeps its speaker or is refused" {
+  before = each("", "(aside) ", "(aside)", "(to Ann: softly) ", "(she (slowly) turns) (aside) ")
+  line = before + "Ann" + each("", " (aside)") + ": Hello" + each("", " (exit)", " :)")
+  scene = read(two_roles + "cue 1 {line}") catch e {
+    expect e.line_number == 5 and not line.starts_with("Ann:")
+    return
+  }
+
+  expect scene.passages[0].cues[0].speaker == 0
+}
+
+test "a stage direction has no speaker, whatever is inside it" {
+  line = each("(Ann: off)", "(A bell (off): twice)", "(A knock) (Ann: off)", "(A knock).")
+  cue = read(two_roles + "cue 1 {line}").passages[0].cues[0]
+  expect cue.speaker is none and cue.words == line
+}
