@@ -128,10 +128,31 @@ fn Reader.read_cue(edit self, rest: Str) {
 }
 
 fn Reader.speech(self, line: Str) -> (Size?, Text) {
-  if line.starts_with("(") { return (none, line) }
+  if line.starts_with("(") {
+    if has_colon_outside_parentheses(line) {
+      fail @mistake("put the speaker first, like this: cue 4 Nora: (aside) Hello")
+    }
+
+    return (none, line)
+  }
+
   (name, some(words)) = line.cut(':') else fail @mistake(cue_example)
   speaker = @roles.get(unicode.name_key(name)) else fail @not_in_cast(name.trim())
   (speaker, words.trim())
+}
+
+fn has_colon_outside_parentheses(line: Str) -> Bool {
+  var depth = 0
+  for symbol in line.chars {
+    match symbol {
+      '(' => depth += 1
+      ')' => depth -= 1
+      ':' if depth <= 0 => return true
+      else => {}
+    }
+  }
+
+  false
 }
 
 fn Reader.read_move(edit self, rest: Str) {
