@@ -143,3 +143,8 @@ test "a stage direction has no speaker, whatever is inside it" {
   cue = read(two_roles + "cue 1 {line}").passages[0].cues[0]
   expect cue.speaker is none and cue.words == line
 }
+
+test "a role's name may have an \"at\" in it" {
+  scene = read("|...\nrole Man at Arms at B1\ncue 1 Man at Arms: Halt!")
+  expect scene.cast == [Role { name: "Man at Arms", start: at("B1") }]
+}
