@@ -148,3 +148,23 @@ test "a role's name may have an \"at\" in it" {
   scene = read("|...\nrole Man at Arms at B1\ncue 1 Man at Arms: Halt!")
   expect scene.cast == [Role { name: "Man at Arms", start: at("B1") }]
 }
+
+test "any name may hold the words that join a name to a square" {
+  link = each("by", "at", "to", "at the door to", "at B1 at")
+  (seat, place, role) = ("box {link} left", "chair {link} desk", "Man {link} Arms")
+  scene = read("""
+    |...
+    seat {seat} at B4
+    place {place} at C1
+    role {role} at {each(place, "C1")}
+    cue 2 {role}: Halt!
+    move {role} to A1
+    cue 2 (Dusk)
+    move {role} to {place}
+    """)
+  expect scene.seats == [Spot { name: seat, square: at("B4") }]
+  expect scene.places == [Spot { name: place, square: at("C1") }]
+  expect scene.cast == [Role { name: role, start: at("C1") }]
+  expect scene.passages[0].cues.map(cue => (cue.speaker, cue.marks[0].name()))
+    == [(0, "A1"), (none, "C1")]
+}
