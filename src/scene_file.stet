@@ -99,13 +99,24 @@ fn Reader.read_place(edit self, rest: Str) {
 
 fn Reader.read_role(edit self, rest: Str) {
   if not @scene.passages.is_empty() { fail @mistake("list every role before any passage or cue") }
-  (name, some(position)) =
-    rest.cut_text(" at ") else fail @mistake("write a role like this: role Nora at C4")
+  (name, position) = @newcomer(rest)
   start = @standing_room(position)
   if @roles.has(unicode.name_key(name)) { fail @taken("role", name) }
   @roles[unicode.name_key(name)] = @scene.cast.size
   @scene.cast.push(Role { name, start })
   @positions.push(start)
+}
+
+// Splits "Nora at door" into the role and where it starts. Either name may hold an "at" of its own.
+fn Reader.newcomer(self, rest: Str) -> (Text, Text) {
+  parts = rest.split_text(" at ")
+  if parts.size < 2 { fail @mistake("write a role like this: role Nora at C4") }
+  for at in 1..parts.size {
+    position = parts[at..].join(" at ")
+    if @find_square(position) is not none { return (parts[..at].join(" at "), position) }
+  }
+
+  fail @not_a_square(parts[1..].join(" at "))
 }
 
 fn Reader.read_passage(edit self, title: Str) {
@@ -187,11 +198,15 @@ fn Reader.taken(self, kind: Str, name: Str) -> Mistake {
   @mistake("there's already a {kind} called \"{name}\"")
 }
 
-fn Reader.square(self, name: Str) -> Square {
-  @places.get(unicode.name_key(name))
-    else Square.from_name(name)
-    else fail @mistake("\"{name}\" is neither a square, such as C4, nor a place named above")
+fn Reader.not_a_square(self, name: Str) -> Mistake {
+  @mistake("\"{name}\" is neither a square, such as C4, nor a place named above")
 }
+
+fn Reader.find_square(self, name: Str) -> Square? {
+  @places.get(unicode.name_key(name)) else Square.from_name(name)
+}
+
+fn Reader.square(self, name: Str) -> Square { @find_square(name) else fail @not_a_square(name) }
 
 fn Reader.standing_room(self, name: Str) -> Square {
   square = @square(name)
