@@ -24,3 +24,12 @@ test "a stage that doesn't fit is shown around her" {
 }
 
 test "any size of screen will do" { _ = drawn("|...\nrole Ann at C1", (each(0..12), each(0..4))) }
+
+test "a part called YOUTH isn't drawn as her" {
+  expect drawn("|..\nrole Ann at A1\nrole YOUTH at B1", (20, 2))[1] == "  1 YOU 2"
+}
+
+test "a number in a name isn't taken for a number in the cast" {
+  cast = "role Ann at A1\nrole Mr Pym at B1\nrole Mrs Pym at C1\nrole Guard 2 at D1"
+  expect drawn("|....\n{cast}", (20, 2))[1] == "  1 YOU 2  3 G2"
+}
