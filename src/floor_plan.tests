@@ -1,3 +1,4 @@
+import random
 import ./scene_file
 
 // The scene's opening positions, as the first role sees them.
@@ -32,4 +33,35 @@ test "a part called YOUTH isn't drawn as her" {
 test "a number in a name isn't taken for a number in the cast" {
   cast = "role Ann at A1\nrole Mr Pym at B1\nrole Mrs Pym at C1\nrole Guard 2 at D1"
   expect drawn("|....\n{cast}", (20, 2))[1] == "  1 YOU 2  3 G2"
+}
+
+const awkward_names: List<Text> = [
+  "Ann",
+  "ANNA",
+  "Mr Pym",
+  "Mrs Pym",
+  "YOUTH",
+  "Cole Younger",
+  "Guard 1",
+  "Guard 2",
+  "Ghost 2",
+  "Guard 10",
+  "Guard 100",
+  "3",
+  "1 2",
+  "G1",
+  "\u{c9}mile",
+  "E\u{301}milie",
+]
+
+test "no two figures look alike, even without color" (seed: u64) {
+  var rng = random.new(seed), names = awkward_names
+  rng.shuffle(edit names)
+  cast = names[..2 + rng.below(names.size - 1)]
+  var scene = "|{".".repeat(cast.size)}"
+  for i, name in cast { scene.add("\nrole {name} at {column_name(i)}1") }
+
+  row = unicode.graphemes(drawn(scene, (60, 2))[1]).list()
+  looks = row[margin..].chunks(square_width).map(look => unicode.name_key(look.join("")))
+  expect looks.size == cast.size and Set.of(looks).size == cast.size
 }
