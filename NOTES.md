@@ -38,3 +38,5 @@ SPEC.md leaves these open. Each has the answer that the program gives today.
 - Hiding is judged after every step of a line. A sightline that only touches the corner of her
   square isn't blocked. She's blamed even if another actor is on the same sightline.
 - Any note at all sends a passage to the back of the queue. A clean walk counts with any help.
+- No two figures look alike. Each is the start of its name's last word, or an initial and a number,
+  as G2 is for Guard 2. If that could be taken for another figure, it's their number in the cast.

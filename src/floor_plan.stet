@@ -21,6 +21,7 @@ pub const keep_clear = Look { text: " × ", style: Style { color: :red } }
 pub const your_mark = Look { text: "[ ]", style: Style { color: :yellow, bold: true } }
 pub const your_way = Look { text: " • ", style: Style { color: :yellow, bold: true } }
 pub const listed_seat = Look { text: "╰─╯" }
+const your_figure = Look { text: "YOU", style: Style { color: :yellow, reverse: true, bold: true } }
 const collision = Look { text: ">!<", style: Style { color: :red, reverse: true, bold: true } }
 
 // What's on the stage at one moment. `figures` has a square for each role. The lines from the
@@ -90,33 +91,37 @@ fn is_on_sightline(scene: Scene, picture: Picture, square: Square) -> Bool {
 }
 
 pub fn figure(scene: Scene, role: Size, is_you: Bool) -> Look {
-  if is_you {
-    return Look { text: "YOU", style: Style { color: :yellow, reverse: true, bold: true } }
-  }
-
+  if is_you { return your_figure }
   color = role_colors[role % role_colors.size]
   Look { text: badge(scene, role), style: Style { color, reverse: true } }
 }
 
-// A role's short name, or its number in the cast if another role's name shortens the same way.
+// A role's short name, or its number in the cast if the name could be taken for someone else's.
 fn badge(scene: Scene, role: Size) -> Text {
   short = shortened(scene.cast[role].name)
-  is_shared = scene.cast.count(other => shortened(other.name) == short) > 1
-  text = if is_shared { "{role + 1}" } else { short }
+  key = unicode.name_key(short)
+  is_shared = scene.cast.count(other => unicode.name_key(shortened(other.name)) == key) > 1
+  is_reserved = key == unicode.name_key(your_figure.text) or is_number(short)
+  text = if is_shared or is_reserved { "{role + 1}" } else { short }
   spare = max(square_width - tui.display_width(text), 0)
   " ".repeat(spare / 2) + text + " ".repeat(spare - spare / 2)
 }
 
-// The start of a name's last word, since the first is often a title such as "Mrs".
+// The start of a name's last word, since the first is often a title such as "Mrs". A number comes
+// after the name's initial, so "Guard 2" is G2.
 fn shortened(name: Str) -> Text {
+  word = name.cut_last(' ').1 else name
   var short = ""
-  for letter in unicode.graphemes(name.cut_last(' ').1 else name) {
+  if is_number(word) and word != name { short.add(unicode.graphemes(name).first() else "") }
+  for letter in unicode.graphemes(word) {
     if tui.display_width(short + letter) > square_width { break }
     short.add(letter)
   }
 
   short
 }
+
+fn is_number(word: Str) -> Bool { word.bytes.all(byte => byte.is_digit()) }
 
 fn tile_look(tile: Tile) -> Look {
   match tile {
