@@ -40,6 +40,7 @@ const up = "\x1b[A"
 const down = "\x1b[B"
 const right = "\x1b[C"
 const left = "\x1b[D"
+const page_down = "\x1b[6~"
 
 // Goes down a list, and returns those of `wanted` that come into view, in the order that they do.
 fn Sitting.scroll_through(edit self, wanted: [Text]) -> List<Text> {
@@ -119,6 +120,14 @@ test "each key is a step, for her and for the others" {
   at_cue = sitting.press(" ")
   expect at_cue.contains("✓ On your mark.") and at_cue.contains("Ann: Thank you.")
   expect at_cue.contains("Stay at B2")
+}
+
+test "she can read on to the end of a long speech, where her cue is" {
+  speech = "To be, or not to be, that is the question. ".repeat(7) + "Soft you now!"
+  var sitting = Sitting(study + "cue 9 Ben: {speech}")
+  _ = sitting.press("\r")
+  screen = sitting.press(page_down)
+  expect screen.contains("now!") and screen.contains("9 steps to the cue")
 }
 
 test "she can take any part" {
