@@ -130,6 +130,22 @@ test "she can read on to the end of a long speech, where her cue is" {
   expect screen.contains("now!") and screen.contains("9 steps to the cue")
 }
 
+test "every word of every line can be read, however long" (first: u8, second: u8, extra: u8) {
+  lines = [first, second].map(count => List.filled_by(count + 1, i => "w{i}."))
+  cues = lines.map(words => "cue 1 Ben: {words.join(" ")}\n").join("")
+  var sitting = Sitting(study + cues)
+  sitting.session.resize((50 + extra % 80, 24))
+  for i, words in lines {
+    var seen = "", screen = sitting.press(if i == 0 { "\r" } else { " " })
+    while not seen.ends_with(screen) {
+      seen.add(screen)
+      screen = sitting.press(page_down)
+    }
+
+    expect words.filter(word => not seen.contains(word)) == []
+  }
+}
+
 test "she can take any part" {
   var sitting = Sitting(two_passages)
   expect sitting.press(down + "\r").contains("You are Ben")
