@@ -14,6 +14,9 @@ import ./wording
 
 const side_width = 26
 
+// How many rows of a speech are shown at once.
+const line_rows = 3
+
 // A cue with more steps than this isn't given a dot for each.
 const max_dots = 30
 
@@ -149,12 +152,24 @@ fn show_walk(plan: Plan, app: App, walk: Walk) {
     show_legend(plan.scene, picture)
   })
 
-  title = "Cue {walk.cue + 1} of {plan.passages[walk.passage].size}"
-  ui.panel(title, height: :fixed(7), padding: (1, 0), () => {
+  // The panel's border and padding take two columns on each side.
+  ui.with_size(height: :fixed(line_rows + 4), (columns, _) => {
+    show_cue(plan, walk, prompt, max(columns - 4, 0))
+  })
+}
+
+// A speech that's too long for its rows scrolls, and each starts at the top.
+fn show_cue(plan: Plan, walk: Walk, prompt: Str, columns: Size) {
+  staging = walk.staging(plan)
+  line = wording.script_line(plan.scene, staging.cue)
+  var title = "Cue {walk.cue + 1} of {plan.passages[walk.passage].size}"
+  if tui.wrap([Run { text: line }], columns).size > line_rows { title.add(" · Page Down for more") }
+  ui.panel(title, height: :fill, padding: (1, 0), () => {
     show_last_step(plan, walk)
-    ui.column(
-      height: :fill,
-      () => ui.text(wording.script_line(plan.scene, staging.cue), style: bold),
+    ui.scroll(
+      "line {staging.cue.line_number}",
+      takes_focus: false,
+      () => ui.text(line, style: bold),
     )
     ui.row(gap: 2, () => {
       ui.label(steps_left(staging, walk.step), width: :fill)

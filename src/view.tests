@@ -125,7 +125,7 @@ test "each key is a step, for her and for the others" {
 test "she can read on to the end of a long speech, where her cue is" {
   speech = "To be, or not to be, that is the question. ".repeat(7) + "Soft you now!"
   var sitting = Sitting(study + "cue 9 Ben: {speech}")
-  _ = sitting.press("\r")
+  expect sitting.press("\r").contains("Cue 1 of 1 · Page Down for more")
   screen = sitting.press(page_down)
   expect screen.contains("now!") and screen.contains("9 steps to the cue")
 }
@@ -137,6 +137,7 @@ test "every word of every line can be read, however long" (first: u8, second: u8
   sitting.session.resize((50 + extra % 80, 24))
   for i, words in lines {
     var seen = "", screen = sitting.press(if i == 0 { "\r" } else { " " })
+    expect screen.contains("Page Down for more") == not screen.contains("w{words.size - 1}.")
     while not seen.ends_with(screen) {
       seen.add(screen)
       screen = sitting.press(page_down)
