@@ -147,6 +147,12 @@ test "every word of every line can be read, however long" (first: u8, second: u8
   }
 }
 
+test "the steps to the cue are shown beside a long direction" {
+  var sitting = Sitting(study + "place the tea table at A3\ncue 24 (Dusk)\nmove Ann to A3")
+  screen = sitting.press("\r")
+  expect screen.contains("24 steps to the cue") and screen.contains("Go to the tea table (A3)")
+}
+
 test "she can take any part" {
   var sitting = Sitting(two_passages)
   expect sitting.press(down + "\r").contains("You are Ben")
