@@ -153,6 +153,21 @@ test "the steps to the cue are shown beside a long direction" {
   expect screen.contains("24 steps to the cue") and screen.contains("Go to the tea table (A3)")
 }
 
+test "she always sees when her cue is, where to go and how" (steps: u8, length: u8, extra: u8) {
+  place = "far ".repeat(length % 16) + "door"
+  count = Int(steps % 40) + 2
+  var sitting = Sitting(study + "place {place} at A3\ncue {count} (Dusk)\nmove Ann to A3")
+  sitting.session.resize((60 + extra % 40, 24))
+  for (key, left_to_go, next) in [("\r", count, "↓"), (down, count - 1, "stand")] {
+    screen = sitting.press(key)
+    expect screen.contains("{left_to_go.with_noun("step", "steps")} to the cue")
+    expect not screen.contains("○") or screen.count("○") == left_to_go
+    expect screen.contains("Go to") and screen.count("far") == length % 16
+    above_keys = screen.cut_text("←↑↓→").0
+    expect ["door", "(A3)", "next:", next].all(word => above_keys.contains(word))
+  }
+}
+
 test "she can take any part" {
   var sitting = Sitting(two_passages)
   expect sitting.press(down + "\r").contains("You are Ben")
