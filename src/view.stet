@@ -153,9 +153,7 @@ fn show_walk(plan: Plan, app: App, walk: Walk) {
   })
 
   // The panel's border and padding take two columns on each side.
-  ui.with_size(height: :fixed(line_rows + 4), (columns, _) => {
-    show_cue(plan, walk, prompt, max(columns - 4, 0))
-  })
+  ui.with_size(height: :fit, (columns, _) => show_cue(plan, walk, prompt, max(columns - 4, 0)))
 }
 
 // A speech that's too long for its rows scrolls, and each starts at the top.
@@ -164,16 +162,13 @@ fn show_cue(plan: Plan, walk: Walk, prompt: Str, columns: Size) {
   line = wording.script_line(plan.scene, staging.cue)
   var title = "Cue {walk.cue + 1} of {plan.passages[walk.passage].size}"
   if tui.wrap([Run { text: line }], columns).size > line_rows { title.add(" · Page Down for more") }
-  ui.panel(title, height: :fill, padding: (1, 0), () => {
+  ui.panel(title, padding: (1, 0), () => {
     show_last_step(plan, walk)
-    ui.scroll(
-      "line {staging.cue.line_number}",
-      takes_focus: false,
-      () => ui.text(line, style: bold),
-    )
+    name = "line {staging.cue.line_number}"
+    ui.scroll(name, takes_focus: false, height: :fixed(line_rows), () => ui.text(line, style: bold))
     ui.row(gap: 2, () => {
-      ui.label(steps_left(staging, walk.step), width: :fill)
-      ui.label(prompt, style: Style { color: :yellow })
+      ui.label(steps_left(staging, walk.step, room: columns - 2 - tui.display_width(prompt)))
+      ui.text(prompt, style: Style { color: :yellow }, align: :right, width: :fill)
     })
   })
 }
@@ -220,10 +215,12 @@ fn show_last_step(plan: Plan, walk: Walk) {
   }
 }
 
-fn steps_left(staging: Staging, taken: Size) -> Text {
+// The dots are left out unless they all fit in `room` columns.
+fn steps_left(staging: Staging, taken: Size, room: Int) -> Text {
   left = staging.steps - taken
-  dots = if staging.steps > max_dots { "" } else { "●".repeat(taken) + "○".repeat(left) + "  " }
-  "{dots}{left.with_noun("step", "steps")} to the cue"
+  count = "{left.with_noun("step", "steps")} to the cue"
+  if staging.steps > min(max_dots, room - 2 - count.size) { return count }
+  "{"●".repeat(taken)}{"○".repeat(left)}  {count}"
 }
 
 // The stage goes back to the moment of whichever note is selected.
