@@ -223,6 +223,20 @@ test "every note is listed, however far she has to scroll" {
   expect sitting.scroll_through(expected) == expected
 }
 
+// She steps off her mark, and hides Ben from each of these seats.
+fn after_hiding_from(seats: [Text]) -> Sitting {
+  var scene: Text = study
+  for i, seat in seats { scene.add("seat {seat} at E{5 + i}\n") }
+  var sitting = Sitting(scene + "role Cy at D2\ncue 1 Ben: Well.")
+  _ = sitting.press(down + down + "\r" + right)
+  sitting
+}
+
+test "a missed mark is listed after a step that hid the speaker from many seats" {
+  var sitting = after_hiding_from(List.filled_by(12, i => "the middle of row {i + 1}"))
+  expect sitting.scroll_through(List.filled(12, "Missed")) == ["Missed"]
+}
+
 test "the sightlines to a speaker are drawn, and stepping into one is noted" {
   var sitting = Sitting(study + "seat the stalls at E5\ncue 6 Ben: Well.")
   expect sitting.press("\r" + down).contains("3 YOU ·  ·  ·  ×")
