@@ -237,6 +237,15 @@ test "a missed mark is listed after a step that hid the speaker from many seats"
   expect sitting.scroll_through(List.filled(12, "Missed")) == ["Missed"]
 }
 
+test "every fault of a step can be read, however many it has" (count: u8, extra: u8) {
+  seats = List.filled_by(count % 40, i => "seat_{i}")
+  var sitting = after_hiding_from(seats)
+  sitting.session.resize((50 + extra % 50, 24))
+  var seen = sitting.press("")
+  for _ in 0..=seats.size { seen.add(sitting.press(down)) }
+  expect seats.filter(seat => not seen.contains("{seat}.")) == [] and seen.contains("D2.")
+}
+
 test "the sightlines to a speaker are drawn, and stepping into one is noted" {
   var sitting = Sitting(study + "seat the stalls at E5\ncue 6 Ben: Well.")
   expect sitting.press("\r" + down).contains("3 YOU ·  ·  ·  ×")
