@@ -211,10 +211,11 @@ pub fn Rehearsal.take_step(edit self, plan: Plan, offset: Point) {
     if is_cue { line.marks[role] } else { @planned_point(plan, role, @step) }
   })
 
-  note = @faults(line, before, aim).join(" ")
+  faults = @faults(line, before, aim)
+  note = faults.join(" ")
   @verdict = if note != "" { "✗ {note}" } else if is_cue { "✓ On your mark." } else { "" }
-  if note != "" {
-    @notes.push("Cue {@cue + 1}, step {@step}: {note}")
+  for fault in faults {
+    @notes.push("Cue {@cue + 1}, step {@step}: {fault}")
     @moments.push(picture(line, @figures, @role))
   }
 

@@ -9,7 +9,7 @@ import ./scene { Scene }
 import ./square { Square, Step }
 import ./staging { Staging }
 import ./traffic
-import ./walk { Walk }
+import ./walk { Note, Walk }
 import ./wording
 
 const side_width = 26
@@ -225,9 +225,11 @@ fn steps_left(staging: Staging, taken: Size, room: Int) -> Text {
 
 // The stage goes back to the moment of whichever note is selected.
 fn show_notes(plan: Plan, edit app: App, walk: Walk) {
+  // Each fault is listed by itself, since the list shows only the top of an item that's too tall.
+  notes = walk.notes.flat_map(note => note.faults.map(fault => Note { ..note, faults: [fault] }))
   var picture = Picture { figures: walk.figures(plan), you: walk.role }
   var stage_title = plan.scene.passages[walk.passage].title
-  if walk.notes.get(app.selected_note) is some(note) {
+  if notes.get(app.selected_note) is some(note) {
     cue = plan.passages[walk.passage][note.cue].cue
     picture.figures = walk.figures_at(plan, note)
     picture.watched = cue.speaker
@@ -250,8 +252,8 @@ fn show_notes(plan: Plan, edit app: App, walk: Walk) {
   title = "{verdict} · {walk.marks_met} of {walk.cue.with_noun("mark", "marks")} met"
   ui.panel(title, height: :fixed(7), padding: (1, 0), () => {
     if walk.notes.is_empty() { return ui.label("✓ No notes.", style: good) }
-    app.selected_note = ui.list("notes", walk.notes.size, app.selected_note, i => {
-      note = walk.notes[i]
+    app.selected_note = ui.list("notes", notes.size, app.selected_note, i => {
+      note = notes[i]
       ui.text("Cue {note.cue + 1}, step {note.step}: {wording.note(plan, walk, note)}")
     })
   })

@@ -213,7 +213,8 @@ test "a collision is shown as it happens, and is in the notes" {
   _ = sitting.press(right + up + right + right + right)
   screen = sitting.press(down)
   expect screen.contains(">!<")
-  expect screen.contains("Cue 1, step 6: Collided with Ben. Missed your mark, A2.")
+  expect screen.contains("Cue 1, step 6: Collided with Ben.")
+  expect screen.contains("Cue 1, step 6: Missed your mark, A2.")
 }
 
 test "every note is listed, however far she has to scroll" {
