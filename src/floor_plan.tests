@@ -24,6 +24,11 @@ test "a stage that doesn't fit is shown around her" {
   expect drawn(scene, (13, 4)) == ["     Z  AA AB", " 29  ·  ·  ·", " 30  · YOU ·", " 31  ·  ·  ·"]
 }
 
+test "a seat at the back of the house doesn't push the set off the screen" {
+  scene = "|...\n|...\n|...\nseat back row at B20\nrole Ann at B3\nrole Ben at B1"
+  expect drawn(scene, (13, 4)) == ["     A  B  C", "  1  · Ben ·", "  2  ·  ·  ·", "  3  · YOU ·"]
+}
+
 test "any size of screen will do" { _ = drawn("|...\nrole Ann at C1", (each(0..12), each(0..4))) }
 
 test "a part called YOUTH isn't drawn as her" {
