@@ -29,6 +29,19 @@ test "a seat at the back of the house doesn't push the set off the screen" {
   expect drawn(scene, (13, 4)) == ["     A  B  C", "  1  · Ben ·", "  2  ·  ·  ·", "  3  · YOU ·"]
 }
 
+test "she and as much of the set as fits are drawn, wherever the seats are" (seed: u64) {
+  var rng = random.new(seed)
+  (columns, rows) = (rng.between(1, 12), rng.between(1, 12))
+  (room_across, room_down) = (rng.between(1, 12), rng.between(1, 12))
+  her = Square { column: rng.below(columns), row: rng.below(rows) }
+  seat = Square { column: rng.below(30), row: rows + rng.below(30) }
+  set = "|{".".repeat(columns)}\n".repeat(rows)
+  size = (margin + room_across * square_width, 1 + room_down)
+  screen = drawn("{set}seat box at {seat.name()}\nrole Ann at {her.name()}", size).join("\n")
+  expect screen.contains("YOU")
+  expect screen.count("·") == min(columns, room_across) * min(rows, room_down) - 1
+}
+
 test "any size of screen will do" { _ = drawn("|...\nrole Ann at C1", (each(0..12), each(0..4))) }
 
 test "a part called YOUTH isn't drawn as her" {
