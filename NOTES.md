@@ -42,3 +42,5 @@ SPEC.md leaves these open. Each has the answer that the program gives today.
   as G2 is for Guard 2. If that could be taken for another figure, it's their number in the cast.
 - During a walk she's told of her last step in one row, which may be cut short. The notes after the
   walk list each fault by itself, in full.
+- A set that's too big for the screen is shown around her. Seats are drawn only in the room that the
+  set leaves, and count whether they're drawn or not.

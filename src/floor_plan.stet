@@ -45,18 +45,19 @@ fn extent(scene: Scene) -> (Int, Int) {
   (columns, rows)
 }
 
-// The columns or rows to draw when there's room for `room` of `count`. If they don't all fit, the
-// one at `focus` is kept near the middle.
-fn visible(count: Int, room: Int, focus: Int) -> (Int, Int) {
-  first = max(min(focus - room / 2, count - room), 0)
+// The columns or rows to draw when there's room for `room` of `count`. The set's own `set_count`
+// come first, and if those don't all fit, the one at `focus` is kept near the middle.
+fn visible(count: Int, set_count: Int, room: Int, focus: Int) -> (Int, Int) {
+  first = max(min(focus - room / 2, set_count - room), 0)
   (first, min(first + room, count))
 }
 
 pub fn draw(edit frame: Frame, scene: Scene, picture: Picture) {
   (columns, rows) = extent(scene)
   focus = picture.figures[picture.you]
-  (left, right) = visible(columns, (frame.columns - margin) / square_width, focus.column)
-  (top, bottom) = visible(rows, frame.rows - 1, focus.row)
+  room_across = (frame.columns - margin) / square_width
+  (left, right) = visible(columns, scene.stage.columns, room_across, focus.column)
+  (top, bottom) = visible(rows, scene.stage.rows, frame.rows - 1, focus.row)
   for column in left..right {
     frame.put(margin + (column - left) * square_width, 0, " {column_name(column)}", faint)
   }
