@@ -17,6 +17,9 @@ const side_width = 26
 // How many rows of a speech are shown at once.
 const line_rows = 3
 
+// What `ui.scroll` keeps for its scrollbar, whether or not it shows one.
+const scrollbar_width = 1
+
 // A cue with more steps than this isn't given a dot for each.
 const max_dots = 30
 
@@ -161,7 +164,8 @@ fn show_cue(plan: Plan, walk: Walk, prompt: Str, columns: Size) {
   staging = walk.staging(plan)
   line = wording.script_line(plan.scene, staging.cue)
   var title = "Cue {walk.cue + 1} of {plan.passages[walk.passage].size}"
-  if tui.wrap([Run { text: line }], columns).size > line_rows { title.add(" · Page Down for more") }
+  rows = tui.wrap([Run { text: line }], max(columns - scrollbar_width, 0))
+  if rows.size > line_rows { title.add(" · Page Down for more") }
   ui.panel(title, padding: (1, 0), () => {
     show_last_step(plan, walk)
     name = "line {staging.cue.line_number}"

@@ -130,6 +130,13 @@ test "she can read on to the end of a long speech, where her cue is" {
   expect screen.contains("now!") and screen.contains("9 steps to the cue")
 }
 
+test "she's told of more when only the scrollbar's column makes a speech too long" {
+  var sitting = Sitting(study + "cue 1 Ben: " + List.filled_by(44, i => "w{i}.").join(" "))
+  sitting.session.resize((78, 24))
+  screen = sitting.press("\r")
+  expect not screen.contains("w43.") and screen.contains("Page Down for more")
+}
+
 test "every word of every line can be read, however long" (first: u8, second: u8, extra: u8) {
   lines = [first, second].map(count => List.filled_by(count + 1, i => "w{i}."))
   cues = lines.map(words => "cue 1 Ben: {words.join(" ")}\n").join("")
