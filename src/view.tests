@@ -242,7 +242,7 @@ fn after_hiding_from(seats: [Text]) -> Sitting {
 
 test "a missed mark is listed after a step that hid the speaker from many seats" {
   var sitting = after_hiding_from(List.filled_by(12, i => "the middle of row {i + 1}"))
-  expect sitting.scroll_through(List.filled(12, "Missed")) == ["Missed"]
+  expect sitting.press(down.repeat(12)).contains("Cue 1, step 1: Missed your mark, D2.")
 }
 
 test "every fault of a step can be read, however many it has" (count: u8, extra: u8) {
