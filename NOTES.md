@@ -10,6 +10,17 @@ SPEC.md leaves these open. Each has the answer that the program gives today.
   it would happen on the night too. She's told before practice, and may set that passage aside.
 - **Should troublesome passages be remembered from one sitting to the next?** They aren't. Nothing is
   saved.
+- **Is she blamed for a clash that two people could avoid together?** Yes. If two swap ends of a
+  corridor with a bay in it, one could wait while the other steps aside, but routes are improved for
+  one person at a time. It's reported as a collision, and neither part can be walked cleanly until
+  the director splits the move into two cues. Routes could be planned in pairs instead.
+- **Does a wall that's drawn on a diagonal block the view?** Not along a sightline that goes exactly
+  between the corners of two of its squares, so she can be blamed for hiding someone behind it. Such
+  a gap could count as closed, as it does for walking.
+- **May two people wait on one square behind the set?** No, it's a collision on every step, so each
+  needs a square of their own. Squares that no seat can see could be let off.
+- **Should her way avoid people when she's already late?** It doesn't. If no clear way is in time,
+  she's shown the shortest, even through someone. She could be shown a clear, late one.
 
 ## Rules that must always hold
 1. A mark counts as met only if I'm on it at its cue, and if I am, it counts.
@@ -31,8 +42,7 @@ SPEC.md leaves these open. Each has the answer that the program gives today.
   time, that's reported as a collision.
 - Someone with a move takes the quickest way that collides with nobody and keeps the speaker in
   view, waiting or going around if there are steps to spare. Failing that they avoid collisions, and
-  failing that they go straight to their mark. Routes are improved for one person at a time, so a
-  clash that only two people changing together could avoid is still reported.
+  failing that they go straight to their mark.
 - People don't stop each other: a collision is noted, and both carry on. The set and the edge of the
   stage do stop her, which costs the step and earns a note.
 - Hiding is judged after every step of a line. A sightline that only touches the corner of her
