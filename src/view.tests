@@ -260,6 +260,35 @@ test "the sightlines to a speaker are drawn, and stepping into one is noted" {
   expect sitting.press(right.repeat(4)).contains("✗ Hid Ben from the stalls.")
 }
 
+// With a wall at A2, Bob is shut in behind a slanting wall.
+fn box_set(second_row: Str) -> Sitting {
+  set = "|.#..\n|{second_row}\n|....\n|....\nseat the right aisle at F6\n"
+  Sitting(set + "role Ann at C3\nrole Bob at A1\ncue 2 Bob: Is anyone in?")
+}
+
+test "she can't hide someone who's behind a slanting wall" {
+  var sitting = box_set("#...")
+  expect sitting.press("").contains("Which part")
+  expect not sitting.press("\r").replace("×  hides the speaker", "").contains("×")
+  expect sitting.press("  ").contains("A clean walk")
+}
+
+test "she can hide someone who's seen past the corner of one wall" {
+  var sitting = box_set(each("....", "T..."))
+  expect sitting.press("").contains("Ann hides the speaker from the right aisle, at C3")
+  notes = sitting.press("\r\r  ")
+  for step in 1..=2 {
+    expect notes.contains("step {step}: Hid Bob from the right aisle.")
+  }
+}
+
+test "a slanting wall blocks a sightline that meets it at any angle" {
+  set = "|..#..\n|.#...\nseat the box at G3\n"
+  var sitting = Sitting(set + "role Ann at D2\nrole Bob at A1\ncue 1 Bob: Hello")
+  expect sitting.press("").contains("Which part")
+  expect sitting.press("\r ").contains("A clean walk")
+}
+
 test "she can be shown her way, or just her mark, or nothing" {
   var sitting = Sitting(study + "cue 4 Ben: Well.\nmove Ann to C3")
   with_route = sitting.press("\r")
