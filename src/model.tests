@@ -4,13 +4,13 @@ import random
 import ./plan { Plan }
 
 // A column and a row, from 0.
-type Point = (Int, Int)
+pub type Point = (Int, Int)
 
-const drawing: List<Text> = [".....", ".T.#.", ".....", "..#.."]
-const seats: List<Point> = [(0, 6), (4, 5), (1, 7)]
+const drawing: List<Text> = [".....", ".T.#.", "..#..", "..#.."]
+const seats: List<Point> = [(0, 6), (4, 5), (1, 7), (5, 4)]
 pub const cast: List<Text> = ["Ann", "Ben", "Cy"]
 
-fn name(point: Point) -> Text { "{"ABCDE"[point.0..point.0 + 1]}{point.1 + 1}" }
+fn name(point: Point) -> Text { "{"ABCDEF"[point.0..point.0 + 1]}{point.1 + 1}" }
 
 fn squares_drawn_as(symbol: u8) -> List<Point> {
   List.filled_by(20, i => (i % 5, i / 5)).filter(((x, y)) => drawing[y][x] == symbol)
@@ -41,10 +41,29 @@ fn is_on_line(seat: Point, speaker: Point, square: Point) -> Bool {
   false
 }
 
-fn hides(seat: Point, speaker: Point, square: Point) -> Bool {
+// Tries points in 840ths of the line, which lands on every corner of a line up to 7 squares long.
+fn meets_two_at_once(seat: Point, speaker: Point, squares: [Point]) -> Bool {
+  for part in 0..=840 {
+    x = seat.0 * 840 + (speaker.0 - seat.0) * part
+    y = seat.1 * 840 + (speaker.1 - seat.1) * part
+    if x % 840 != 420 or y % 840 != 420 { continue }
+    touched =
+      squares.count(each => (each.0 * 840 - x).abs() == 420 and (each.1 * 840 - y).abs() == 420)
+    if touched >= 2 { return true }
+  }
+
+  false
+}
+
+pub fn hides_among(set_walls: [Point], seat: Point, speaker: Point, square: Point) -> Bool {
   square != speaker
     and is_on_line(seat, speaker, square)
-    and not walls.any(wall => is_on_line(seat, speaker, wall))
+    and not set_walls.any(wall => is_on_line(seat, speaker, wall))
+    and not meets_two_at_once(seat, speaker, set_walls)
+}
+
+fn hides(seat: Point, speaker: Point, square: Point) -> Bool {
+  hides_among(walls, seat, speaker, square)
 }
 
 fn collide(before: [Point], after: [Point], a: Int, b: Int) -> Bool {

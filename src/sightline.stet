@@ -22,6 +22,35 @@ pub spec fn is_near(length: Int, offset: Int, along: Fraction) -> Bool {
   -along.whole < 2 * (along.part * length - along.whole * offset) < along.whole
 }
 
+// The squares `a` and `b` touch at a corner, and that corner is a point of the sightline.
+pub spec fn passes_between(seat: Square, speaker: Square, a: Square, b: Square) -> Bool {
+  (a.column - b.column).abs() == 1
+    and (a.row - b.row).abs() == 1
+    and any along: Fraction { is_midway(seat, speaker, a, b, along) }
+}
+
+pub spec fn is_midway(
+  seat: Square,
+  speaker: Square,
+  a: Square,
+  b: Square,
+  along: Fraction,
+) -> Bool {
+  along.whole > 0
+    and 0 <= along.part <= along.whole
+    and 2 * along.part * (speaker.column - seat.column)
+      == along.whole * (a.column + b.column - 2 * seat.column)
+    and 2 * along.part * (speaker.row - seat.row) == along.whole * (a.row + b.row - 2 * seat.row)
+}
+
+// The sightline goes through no wall square, and between no two that make a slanting wall.
+pub spec fn is_open(stage: Stage, seat: Square, speaker: Square) -> Bool {
+  every wall in stage.walls {
+    not passes_through(seat, speaker, wall)
+      and every other in stage.walls { not passes_between(seat, speaker, wall, other) }
+  }
+}
+
 // Whether the sightline goes through `square`.
 pub fn crosses(seat: Square, speaker: Square, square: Square) -> Bool {
   claim result == passes_through(seat, speaker, square)
@@ -50,7 +79,7 @@ pub fn hides(stage: Stage, seat: Square, speaker: Square, square: Square) -> Boo
   claim result
     == (square != speaker
       and passes_through(seat, speaker, square)
-      and every wall in stage.walls { not passes_through(seat, speaker, wall) })
+      and is_open(stage, seat, speaker))
 
   square != speaker
     and crosses(seat, speaker, square)

@@ -1,4 +1,7 @@
+import random
+import ./model
 import ./samples { at, planned }
+import ./stage { Tile }
 
 fn crossed(seat: Str, speaker: Str) -> Text {
   var names = List<Text>()
@@ -32,4 +35,29 @@ test "she can't hide a speaker whom a wall hides already, but furniture hides no
   stage = planned("|..\n|#T\n|..\nrole Ann at A1\ncue 1 (Dusk)").scene.stage
   expect not hides(stage, at("A5"), at("A1"), at("A3"))
   expect hides(stage, at("B5"), at("B1"), at("B3"))
+}
+
+test "a sightline that touches two walls, each at a corner of its own, is open" {
+  stage = planned("|.#.\n|...\n|.#.\n|....\nrole Ann at A1\ncue 1 (Dusk)").scene.stage
+  expect hides(stage, at("F6"), at("A1"), at("D4"))
+}
+
+test "among any walls, and from any side, she hides just whom a plain model says" (seed: u64) {
+  var rng = random.new(seed), stage = Stage.new()
+  for _ in 0..6 {
+    stage.add_row(List.filled_by(6, _ => if rng.below(4) == 0 { Tile.wall } else { Tile.floor }))
+  }
+
+  walls = stage.walls.keys().map(wall => (wall.column, wall.row))
+  seat = Square { column: rng.below(8), row: rng.below(8) }
+  for speaker in stage.floor {
+    for square in stage.floor {
+      expect hides(stage, seat, speaker, square) == model.hides_among(
+        walls,
+        (seat.column, seat.row),
+        (speaker.column, speaker.row),
+        (square.column, square.row),
+      )
+    }
+  }
 }
