@@ -14,9 +14,6 @@ SPEC.md leaves these open. Each has the answer that the program gives today.
   corridor with a bay in it, one could wait while the other steps aside, but routes are improved for
   one person at a time. It's reported as a collision, and neither part can be walked cleanly until
   the director splits the move into two cues. Routes could be planned in pairs instead.
-- **Does a wall that's drawn on a diagonal block the view?** Not along a sightline that goes exactly
-  between the corners of two of its squares, so she can be blamed for hiding someone behind it. Such
-  a gap could count as closed, as it does for walking.
 - **May two people wait on one square behind the set?** No, it's a collision on every step, so each
   needs a square of their own. Squares that no seat can see could be let off.
 - **Should her way avoid people when she's already late?** It doesn't. If no clear way is in time,
@@ -24,7 +21,8 @@ SPEC.md leaves these open. Each has the answer that the program gives today.
 
 ## Rules that must always hold
 1. A mark counts as met only if I'm on it at its cue, and if I am, it counts.
-2. I'm blamed for hiding a speaker only when I block the line to them from a listed seat.
+2. I'm blamed for hiding a speaker exactly when I block a line to them from a listed seat that no
+   wall blocks already, slanting walls included.
 3. Every move that's too long for its steps is reported before I start to practise, and no other is
    called too long.
 4. Every collision of mine is noted, and I never walk through the set or off the stage.
@@ -47,6 +45,9 @@ SPEC.md leaves these open. Each has the answer that the program gives today.
   stage do stop her, which costs the step and earns a note.
 - Hiding is judged after every step of a line. A sightline that only touches the corner of her
   square isn't blocked. She's blamed even if another actor is on the same sightline.
+- A sightline that passes between two wall squares, through the corner where they touch, is blocked.
+  One that touches the corner of just one wall square is open. That goes for her notes, the report,
+  the × squares and everyone's routes.
 - Any note at all sends a passage to the back of the queue. A clean walk counts with any help.
 - No two figures look alike. Each is the start of its name's last word, or an initial and a number,
   as G2 is for Guard 2. If that could be taken for another figure, it's their number in the cast.

@@ -73,6 +73,29 @@ fn is_on_line(across: Int, down: Int, x: Int, y: Int) -> Bool {
   sideways == 0 or 2 * max(sideways, -sideways) < i128(across.abs()) + down.abs()
 }
 
+// Whether the sightline goes through the corner where two squares touch.
+fn crosses_corner(seat: Square, speaker: Square, a: Square, b: Square) -> Bool {
+  require (a.column - b.column).abs() == 1 and (a.row - b.row).abs() == 1
+  claim result == passes_between(seat, speaker, a, b)
+
+  // These are in half squares.
+  (across, down) = (2 * (speaker.column - seat.column), 2 * (speaker.row - seat.row))
+  (x, y) = (a.column + b.column - 2 * seat.column, a.row + b.row - 2 * seat.row)
+  is_crossed = is_between(x, across) and is_between(y, down) and i128(across) * y == i128(down) * x
+
+  spec along = Fraction { part: x.abs(), whole: across.abs() }
+  prove if is_crossed { is_midway(seat, speaker, a, b, along) }
+  is_crossed
+}
+
+// Whether the sightline goes through this wall square, or between it and one in the row in front.
+fn is_stopped_by(stage: Stage, seat: Square, speaker: Square, wall: Square) -> Bool {
+  crosses(seat, speaker, wall) or [-1, 1].any(side => {
+    other = Square { column: wall.column + side, row: wall.row + 1 }
+    crosses_corner(seat, speaker, wall, other) and stage.walls.has(other)
+  })
+}
+
 // Whether someone on `square` hides the speaker from the seat. She doesn't if a wall does already.
 // Furniture is low enough to see over.
 pub fn hides(stage: Stage, seat: Square, speaker: Square, square: Square) -> Bool {
@@ -83,5 +106,5 @@ pub fn hides(stage: Stage, seat: Square, speaker: Square, square: Square) -> Boo
 
   square != speaker
     and crosses(seat, speaker, square)
-    and not stage.walls.any(wall => crosses(seat, speaker, wall))
+    and not stage.walls.any(wall => is_stopped_by(stage, seat, speaker, wall))
 }

@@ -31,6 +31,11 @@ test "people pass behind a speaker, and not in front" {
   expect way(scene, 0) == "A3 A2 A1 B1 C1 C2 C3"
 }
 
+test "nobody goes out of their way for a speaker who's behind a slanting wall" {
+  set = "|.#..\n|#...\n|....\n|....\nseat the aisle at F6\nrole Ann at B3\nrole Ben at A1\n"
+  expect way(set + "cue 9 Ben: Well.\nmove Ann to D3", 0) == "B3 C3 D3"
+}
+
 test "a speaker passes in front of someone who's standing, and not behind" {
   scene =
     room + "seat the stalls at B6\nrole Ann at B2\nrole Ben at A1\ncue 6 Ben: Well.\nmove Ben to C1"
