@@ -311,17 +311,40 @@ test "the way is found again when she strays, even if it's too late" {
   expect late.press("\r\r   ").contains("Stay at C3 · next: →")
 }
 
+// The key that "next:" asks for.
+fn key_shown(screen: Str) -> Text? {
+  shown = [("stand", " "), ("←", left), ("→", right), ("↑", up), ("↓", down)]
+  (_, key) = try shown.first_where(pair => screen.contains("next: {pair.0}"))
+  key
+}
+
+test "once she's late, she's shown a way around someone, and not through him" {
+  cast = "role Ann at A1\nrole Bob at C1\n"
+  var sitting = Sitting("|.....\n|.....\n{cast}cue 6 Bob: Well?\nmove Ann to E1")
+  var screen = sitting.press("\r ")
+  expect screen.count("•") == 5 + 1  // one on each square before her mark, and one in the legend
+  for _ in 0..5 {
+    screen = sitting.press(key_shown(screen) else panic("she's shown no way"))
+  }
+
+  expect screen.contains("Missed your mark, E1.") and screen.count("Cue 1, step") == 1
+}
+
+test "if no way avoids someone, she's shown the shortest" {
+  cues = "cue 9 (They change places.)\nmove Ann to C1\nmove Bob to A1"
+  var sitting = Sitting("|...\n|#.#\nrole Ann at A1\nrole Bob at C1\n" + cues)
+  expect sitting.press("").contains("Collision: Ann runs into Bob at B1 on step 1.")
+  screen = sitting.press("\r\r")
+  expect screen.contains("1 YOU • Bob") and screen.contains("next: →") and screen.count("•") == 2
+}
+
 const sample_scene: Str = embed "../scenes/the-will.txt"
 
 test "whichever part she takes, pressing the keys that she's shown earns no notes" {
-  shown = [("stand", " "), ("←", left), ("→", right), ("↑", up), ("↓", down)]
   var sitting = Sitting(sample_scene)
   var screen = sitting.press(down.repeat(each(0..3)) + "\r")
   for _ in 0..3 {
-    while shown.first_where(pair => screen.contains("next: {pair.0}")) is some((_, key)) {
-      screen = sitting.press(key)
-    }
-
+    while key_shown(screen) is some(key) { screen = sitting.press(key) }
     expect screen.contains("A clean walk")
     screen = sitting.press("\r")
   }
