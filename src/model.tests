@@ -20,7 +20,7 @@ const floor = squares_drawn_as('.')
 const walls = squares_drawn_as('#')
 const furniture = squares_drawn_as('T')
 
-fn fewest_steps(from: Point, to: Point) -> Int {
+pub fn fewest_steps(from: Point, to: Point) -> Int {
   var reached: List<Point> = [from], steps = 0
   while not reached.has(to) {
     reached = floor.filter(a => reached.any(b => (a.0 - b.0).abs() + (a.1 - b.1).abs() <= 1))
@@ -161,6 +161,69 @@ fn Line.clashes(self, moments: [List<Point>], role: Int) -> List<Text> {
 fn planned_point(plan: Plan, passage: Int, cue: Int, role: Int, step: Int) -> Point {
   square = plan.passages[passage][cue].position(role, step)
   (square.column, square.row)
+}
+
+// One role's crossing, from the moment that she's shown a way. `moments` has everyone's squares
+// then, and after each step up to the cue. After that the others stay on their marks.
+pub type Crossing { role: Int, from: Point, mark: Point, moments: List<List<Point>> }
+
+// She's on `from` once `taken` steps of a line have gone by.
+pub fn Script.crossing(
+  self,
+  plan: Plan,
+  passage: Int,
+  cue: Int,
+  role: Int,
+  from: Point,
+  taken: Int,
+) -> Crossing {
+  line = @passages[passage][cue]
+  moments = List.filled_by(line.steps - taken + 1, step => {
+    List.filled_by(cast.size, each => planned_point(plan, passage, cue, each, taken + step))
+  })
+
+  Crossing { role, from, mark: line.marks[role], moments }
+}
+
+fn Crossing.everyone(self, step: Int, her_square: Point) -> List<Point> {
+  var squares = copy @moments[min(step, @moments.size - 1)]
+  squares[@role] = her_square
+  squares
+}
+
+fn Crossing.is_safe(self, step: Int, from: Point, to: Point) -> Bool {
+  (before, after) = (@everyone(step - 1, from), @everyone(step, to))
+  not List.filled_by(cast.size, other => collide(before, after, @role, other)).has(true)
+}
+
+fn Crossing.can_stand(self, arrival: Int) -> Bool {
+  for later in 1..=@moments.size {
+    if not @is_safe(arrival + later, @mark, @mark) { return false }
+  }
+
+  true
+}
+
+// She collides with nobody along these squares, or while she stands on her mark afterward.
+pub fn Crossing.is_clear(self, way: [Point]) -> Bool {
+  for step in 1..way.size {
+    if not @is_safe(step, way[step - 1], way[step]) { return false }
+  }
+
+  @can_stand(way.size - 1)
+}
+
+// The steps of the quickest way that's clear, found by spreading out a step at a time.
+pub fn Crossing.soonest(self) -> Int? {
+  var reached: List<Point> = [@from]
+  for step in 0..@moments.size + floor.size {
+    if reached.has(@mark) and @can_stand(step) { return step }
+    reached = floor.filter(a => {
+      reached.any(b => (a.0 - b.0).abs() + (a.1 - b.1).abs() <= 1 and @is_safe(step + 1, b, a))
+    })
+  }
+
+  none
 }
 
 // `figures` has where everyone is, and `verdict` what she was told of her last step. `notes` has

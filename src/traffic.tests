@@ -63,3 +63,27 @@ test "in the end, nobody with a move can do better alone" (seed: u64) {
     }
   }
 }
+
+test "wherever she strays to, her way is clear if any is, and late only if it has to be" (
+  seed: u64,
+) {
+  var rng = random.new(seed)
+  script = Script.new(edit rng)
+  plan = planned(script.text)
+  passage = rng.below(plan.passages.size)
+  for cue, staging in plan.passages[passage] {
+    (role, taken) = (rng.below(model.cast.size), rng.below(staging.steps))
+    mark = staging.cue.marks[role]
+    for square in plan.scene.stage.floor {
+      from = (square.column, square.row)
+      crossing = script.crossing(plan, passage, cue, role, from, taken)
+      shown = advice(plan.scene, staging, role, square, taken)
+      if crossing.soonest() is some(soonest) {
+        expect crossing.is_clear(shown.squares.map(each => (each.column, each.row)))
+        expect shown.steps() <= max(staging.steps - taken, soonest)
+      } else {
+        expect shown.steps() == model.fewest_steps(from, (mark.column, mark.row))
+      }
+    }
+  }
+}
