@@ -16,8 +16,6 @@ SPEC.md leaves these open. Each has the answer that the program gives today.
   the director splits the move into two cues. Routes could be planned in pairs instead.
 - **May two people wait on one square behind the set?** No, it's a collision on every step, so each
   needs a square of their own. Squares that no seat can see could be let off.
-- **Should her way avoid people when she's already late?** It doesn't. If no clear way is in time,
-  she's shown the shortest, even through someone. She could be shown a clear, late one.
 
 ## Rules that must always hold
 1. A mark counts as met only if I'm on it at its cue, and if I am, it counts.
@@ -28,6 +26,8 @@ SPEC.md leaves these open. Each has the answer that the program gives today.
 4. Every collision of mine is noted, and I never walk through the set or off the stage.
 5. The others are on their marks at every cue, whatever I do.
 6. A passage that went wrong comes around again, until I walk it cleanly or set it aside myself.
+7. The way that I'm shown never takes me into someone when there's a way to my mark that doesn't,
+   late or not.
 
 ## Other rules
 - A mistake in the file, or a mark that the set walls off, is named with its line, and the program
@@ -41,6 +41,10 @@ SPEC.md leaves these open. Each has the answer that the program gives today.
 - Someone with a move takes the quickest way that collides with nobody and keeps the speaker in
   view, waiting or going around if there are steps to spare. Failing that they avoid collisions, and
   failing that they go straight to their mark.
+- If no way is both free of collisions and in time, she's shown the quickest that collides with
+  nobody, waiting if need be, with the others counted as staying on their marks after the cue. A way
+  isn't free of collisions if someone runs into her once she's on her mark. She's shown the plain
+  shortest only if every way collides.
 - People don't stop each other: a collision is noted, and both carry on. The set and the edge of the
   stage do stop her, which costs the step and earns a note.
 - Hiding is judged after every step of a line. A sightline that only touches the corner of her

@@ -26,7 +26,9 @@ fn crowded(direction: Direction) -> Plan {
 }
 
 // Every position that R0 can be in at the cue without having been given a note.
-fn clean_endings(plan: Plan) -> List<Walk> {
+fn clean_endings(plan: Plan) -> List<Walk> { endings(plan, walk => walk.notes.is_empty()) }
+
+fn endings(plan: Plan, is_good: fn(Walk) -> Bool) -> List<Walk> {
   var walks: List<Walk> = [Walk(plan, 0, 0)]
   for _ in 0..plan.passages[0][0].steps {
     var next = Map<Square, Walk>()
@@ -34,7 +36,7 @@ fn clean_endings(plan: Plan) -> List<Walk> {
       for step in Step.all {
         var trial = copy walk
         trial.take_step(plan, step)
-        if trial.notes.is_empty() { next[trial.square] = trial }
+        if is_good(trial) { next[trial.square] = trial }
       }
     }
 
@@ -84,10 +86,19 @@ fn advised_walk(plan: Plan, role: Size, passage: Size) -> Walk {
   walk
 }
 
+fn at_worst_hides(walk: Walk) -> Bool {
+  walk.notes.all(note => note.faults.all(fault => fault is :hid_speaker(_)))
+}
+
 test "following the advice earns no notes, if any way does" (direction: Direction) {
   plan = crowded(direction)
   walk = advised_walk(plan, 0, 0)
-  expect walk.marks_met == 1 and walk.notes.is_empty() == not clean_endings(plan).is_empty()
+  expect walk.notes.is_empty() == not clean_endings(plan).is_empty()
+
+  // She's late only if she can't be in time without a collision.
+  if not endings(plan, at_worst_hides).is_empty() {
+    expect walk.marks_met == 1 and at_worst_hides(walk)
+  }
 }
 
 const sample_scene: Str = embed "../scenes/the-will.txt"

@@ -43,16 +43,15 @@ fn better_route(scene: Scene, staging: Staging, role: Size) -> Route? {
 
   for care in [Care.everything, Care.collisions] {
     if strides(staging, role).all(stride => is_clear(scene, staging, stride, care)) { return none }
-    if clear_route(scene, staging, role, staging.position(role, 0), 0, care) is some(found) {
-      return found
-    }
+    move = errand_from(staging, role, staging.position(role, 0), 0)
+    if clear_route(scene, staging, role, move, care) is some(found) { return found }
   }
 
   none
 }
 
-// The best way for a role to its mark, from wherever it is once `steps_taken` have gone by. If none
-// is clear and in time, this is just the shortest.
+// The best way for a role to its mark, from wherever it is once `steps_taken` have gone by. It's
+// late sooner than collide, and is just the shortest only if every way collides.
 pub fn advice(
   scene: Scene,
   staging: Staging,
@@ -62,8 +61,11 @@ pub fn advice(
 ) -> Route {
   claim leads(scene.stage, result, square, staging.cue.marks[role])
 
-  clear_route(scene, staging, role, square, steps_taken, :everything)
-    else clear_route(scene, staging, role, square, steps_taken, :collisions)
+  in_time = errand_from(staging, role, square, steps_taken)
+  however_late = Errand { ..in_time, last_step: Size.largest() }
+  clear_route(scene, staging, role, in_time, :everything)
+    else clear_route(scene, staging, role, in_time, :collisions)
+    else clear_route(scene, staging, role, however_late, :collisions)
     else shortest(scene.stage, square, staging.cue.marks[role])
     else panic("she walked here from a square that leads to her mark")
 }
@@ -76,25 +78,22 @@ pub fn strides(staging: Staging, role: Size) -> List<Stride> {
   })
 }
 
-fn clear_route(
-  scene: Scene,
-  staging: Staging,
-  role: Size,
-  start: Square,
-  first_step: Size,
-  care: Care,
-) -> Route? {
-  claim if result is some(route) {
-    leads(scene.stage, route, start, staging.cue.marks[role])
-      and (route.steps() == 0 or first_step + route.steps() <= staging.steps)
-  }
-
-  errand = Errand {
+// A role's crossing from `start` to its mark, in time for the cue.
+fn errand_from(staging: Staging, role: Size, start: Square, first_step: Size) -> Errand {
+  Errand {
     from: start,
     to: staging.cue.marks[role],
     first_step,
     last_step: staging.steps,
     settled_step: staging.settled_step(),
+  }
+}
+
+// After the cue, the others count as staying on their marks.
+fn clear_route(scene: Scene, staging: Staging, role: Size, errand: Errand, care: Care) -> Route? {
+  claim if result is some(route) {
+    leads(scene.stage, route, errand.from, errand.to)
+      and (route.steps() == 0 or errand.first_step + route.steps() <= errand.last_step)
   }
 
   quickest(scene.stage, errand, (number, from, to) => {

@@ -1,6 +1,6 @@
 import random
 import ./model { Script }
-import ./samples { planned }
+import ./samples { at, planned }
 
 // The squares of a role's route on the first cue.
 fn way(scene: Str, role: Size) -> Text {
@@ -52,6 +52,13 @@ test "when two people's ways cross, it's the speaker who has right of way" {
   moves = "move Ann to C2\nmove Ben to B3"
   expect way(room + cast + "cue 3 Ann: Well.\n" + moves, 0) == "A2 B2 C2"
   expect way(room + cast + "cue 3 Ben: Well.\n" + moves, 1) == "B1 B2 B3"
+}
+
+test "once she's late, she waits for someone to pass" {
+  cast = "role Ann at B1\nrole Ben at A2\n"
+  plan = planned("|#.#\n|...\n|#.#\n{cast}cue 2 (Dusk)\nmove Ann to B3\nmove Ben to C2")
+  shown = advice(plan.scene, plan.passages[0][0], 0, at("B1"), 0)
+  expect shown.squares == [at("B1"), at("B1"), at("B2"), at("B3")]
 }
 
 test "in the end, nobody with a move can do better alone" (seed: u64) {
