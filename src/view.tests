@@ -311,6 +311,13 @@ test "the way is found again when she strays, even if it's too late" {
   expect late.press("\r\r   ").contains("Stay at C3 · next: →")
 }
 
+test "after a missed mark she's told to go to it, and to stay only once she's there" {
+  cues = "cue 2 Bob: Go\nmove Ann to C1\ncue 3 Bob: Stay"
+  var sitting = Sitting("|.....\n|.....\nrole Ann at A1\nrole Bob at E2\n" + cues)
+  expect sitting.press("\r  ").contains("Go to C1")
+  expect sitting.press(right + right).contains("Stay at C1")
+}
+
 // The key that "next:" asks for.
 fn key_shown(screen: Str) -> Text? {
   shown = [("stand", " "), ("←", left), ("→", right), ("↑", up), ("↓", down)]
