@@ -348,7 +348,8 @@ pub fn Rehearsal.phrases(self) -> List<Text> {
   }
 
   line = lines[@cue]
-  verb = if line.starts[@role] == line.marks[@role] { "Stay at" } else { "Go to" }
+  has_move = line.starts[@role] != line.marks[@role]
+  verb = if not has_move and @figures[@role] == line.marks[@role] { "Stay at" } else { "Go to" }
   [
     heading,
     " Part {@passage}{if @walks[@passage] > 0 { ", again" } else { "" }} ",
