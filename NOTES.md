@@ -45,6 +45,8 @@ SPEC.md leaves these open. Each has the answer that the program gives today.
   nobody, waiting if need be, with the others counted as staying on their marks after the cue. A way
   isn't free of collisions if someone runs into her once she's on her mark. She's shown the plain
   shortest only if every way collides.
+- She's told "Stay at" only when the line gives her no move and she's on her mark, and otherwise
+  "Go to". A `move` to where the director already has her counts as no move.
 - People don't stop each other: a collision is noted, and both carry on. The set and the edge of the
   stage do stop her, which costs the step and earns a note.
 - Hiding is judged after every step of a line. A sightline that only touches the corner of her

@@ -139,7 +139,7 @@ fn show_walk(plan: Plan, app: App, walk: Walk) {
   if app.help is not :off_book {
     picture.mark = staging.cue.marks[walk.role]
     picture.watched = staging.cue.speaker
-    prompt = wording.instruction(plan.scene, staging, walk.role)
+    prompt = wording.instruction(plan.scene, staging, walk)
   }
 
   if app.help is :route {

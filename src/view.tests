@@ -308,7 +308,7 @@ test "the way is found again when she strays, even if it's too late" {
   expect sitting.press(right).contains("next: ↑")
 
   var late = Sitting(study + "cue 2 Ben: Well.\nmove Ann to C3\nmove Ben to E2\ncue 1 (Dusk)")
-  expect late.press("\r\r   ").contains("Stay at C3 · next: →")
+  expect late.press("\r\r   ").contains("Go to C3 · next: →")
 }
 
 test "after a missed mark she's told to go to it, and to stay only once she's there" {

@@ -11,9 +11,10 @@ pub fn script_line(scene: Scene, cue: Cue) -> Text {
 }
 
 // Where the director wants her on this cue.
-pub fn instruction(scene: Scene, staging: Staging, role: Size) -> Text {
-  verb = if staging.needs[role] == 0 { "Stay at" } else { "Go to" }
-  "{verb} {scene.describe(staging.cue.marks[role])}"
+pub fn instruction(scene: Scene, staging: Staging, walk: Walk) -> Text {
+  mark = staging.cue.marks[walk.role]
+  verb = if staging.needs[walk.role] == 0 and walk.square == mark { "Stay at" } else { "Go to" }
+  "{verb} {scene.describe(mark)}"
 }
 
 pub fn note(plan: Plan, walk: Walk, given: Note) -> Text {
