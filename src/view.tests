@@ -175,6 +175,44 @@ test "she always sees when her cue is, where to go and how" (steps: u8, length: 
   }
 }
 
+// The rows of the legend that aren't blank.
+fn legend(screen: Str) -> List<Text> {
+  screen.lines()
+    .filter_map(line => line.cut_last_text("││").1)
+    .map(row => copy row.trim_suffix("│").trim())
+    .filter(row => not row.is_empty())
+}
+
+// These roles stand in a row.
+fn lined_up(names: [Text]) -> Text {
+  var scene = "|{".".repeat(names.size)}\n".repeat(2)
+  for i, name in names { scene.add("role {name} at {square.column_name(i)}1\n") }
+  scene
+}
+
+const dozen: List<Text> = [
+  "Ann", "Bob", "Cyd", "Dee", "Eve", "Fay", "Gus", "Hal", "Ida", "Mr Pym", "Mrs Pym", "Lee",
+]
+
+test "a legend that's too short for the cast has the speaker, and the numbered figures" {
+  var sitting = Sitting(lined_up(dozen) + "cue 2 Lee: Hello")
+  expect legend(sitting.press("\r")) == [
+    "YOU Ann",
+    "Lee Lee speaks",
+    "10  Mr Pym",
+    "11  Mrs Pym",
+    "Bob Bob",
+    "Cyd Cyd",
+    "Dee Dee",
+    "Eve Eve",
+    "Fay Fay",
+    "and 3 more",
+    "[ ] your mark",
+    "•  a way there",
+    "×  hides the speaker",
+  ]
+}
+
 test "she can take any part" {
   var sitting = Sitting(two_passages)
   expect sitting.press(down + "\r").contains("You are Ben")
