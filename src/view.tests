@@ -213,6 +213,42 @@ test "a legend that's too short for the cast has the speaker, and the numbered f
   ]
 }
 
+test "the legend accounts for any cast, at any height and with any help" (seed: u64) {
+  var rng = random.new(seed), pool = dozen + ["YOUTH", "Guard 2", "Max", "Ned", "Oz", "Pat"]
+  rng.shuffle(edit pool)
+  names = pool[..1 + rng.below(pool.size)]
+  (you, speaker) = (names[rng.below(names.size)], names[rng.below(names.size)])
+  has_both_pyms = names.has("Mr Pym") and names.has("Mrs Pym")
+  var by_need: List<Text> = [you]
+  by_need.push_unique(speaker)
+  for name in names {
+    if name == "YOUTH" or (has_both_pyms and name.ends_with("Pym")) { by_need.push_unique(name) }
+  }
+
+  for name in names { by_need.push_unique(name) }
+
+  var sitting = Sitting(lined_up(names) + "cue 1 {speaker}: Hello")
+  sitting.session.resize((80, 20 + rng.below(12)))
+  _ = sitting.press(down.repeat(names.find(you) else panic("she's in the cast")))
+
+  // She sees it with each kind of help, and then beside her note for walking off the stage.
+  for key in ["\r", "h", "h", up] {
+    screen = sitting.press(key)
+    signs = ["your mark", "a way there", "hides the speaker"].filter(sign => screen.contains(sign))
+    rows = legend(screen).filter(row => not signs.any(sign => row.ends_with(sign)))
+    room = screen.count("││") - signs.size
+    listed = rows.map(row => {
+      copy (names.first_where(name => row.trim_suffix(" speaks").ends_with(" {name}")) else row)
+    })
+
+    if names.size <= room {
+      expect listed == names
+    } else {
+      expect listed == by_need[..room - 1] + ["and {names.size - (room - 1)} more"]
+    }
+  }
+}
+
 test "she can take any part" {
   var sitting = Sitting(two_passages)
   expect sitting.press(down + "\r").contains("You are Ben")
