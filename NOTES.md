@@ -57,6 +57,9 @@ SPEC.md leaves these open. Each has the answer that the program gives today.
 - Any note at all sends a passage to the back of the queue. A clean walk counts with any help.
 - No two figures look alike. Each is the start of its name's last word, or an initial and a number,
   as G2 is for Guard 2. If that could be taken for another figure, it's their number in the cast.
+- The legend lists the cast in order. If that doesn't fit, it lists her, then the speaker, even off
+  book, then the figures drawn as a bare number, then the rest, each group in cast order. It has as
+  many as fit, and then a row such as "and 3 more".
 - During a walk she's told of her last step in one row, which may be cut short. The notes after the
   walk list each fault by itself, in full.
 - A set that's too big for the screen is shown around her. Seats are drawn only in the room that the

@@ -97,13 +97,17 @@ pub fn figure(scene: Scene, role: Size, is_you: Bool) -> Look {
   Look { text: badge(scene, role), style: Style { color, reverse: true } }
 }
 
-// A role's short name, or its number in the cast if the name could be taken for someone else's.
-fn badge(scene: Scene, role: Size) -> Text {
+// A role is drawn as its number in the cast if its short name could be taken for someone else's.
+pub fn is_numbered(scene: Scene, role: Size) -> Bool {
   short = shortened(scene.cast[role].name)
   key = unicode.name_key(short)
   is_shared = scene.cast.count(other => unicode.name_key(shortened(other.name)) == key) > 1
   is_reserved = key == unicode.name_key(your_figure.text) or is_number(short)
-  text = if is_shared or is_reserved { "{role + 1}" } else { short }
+  is_shared or is_reserved
+}
+
+fn badge(scene: Scene, role: Size) -> Text {
+  text = if is_numbered(scene, role) { "{role + 1}" } else { shortened(scene.cast[role].name) }
   spare = max(square_width - tui.display_width(text), 0)
   " ".repeat(spare / 2) + text + " ".repeat(spare - spare / 2)
 }

@@ -152,7 +152,7 @@ fn show_walk(plan: Plan, app: App, walk: Walk) {
     is_repeat = app.practice.progress[walk.passage].standing is :troublesome
     title = plan.scene.passages[walk.passage].title + if is_repeat { ", again" } else { "" }
     show_stage(plan.scene, title, picture)
-    show_legend(plan.scene, picture)
+    show_legend(plan.scene, picture, staging.cue.speaker)
   })
 
   // The panel's border and padding take two columns on each side.
@@ -182,23 +182,42 @@ fn step_name(from: Square, to: Square) -> Str {
   key_for(step).1
 }
 
-fn show_legend(scene: Scene, picture: Picture) {
+// `speaker` is given even off book, when the picture doesn't watch anyone.
+fn show_legend(scene: Scene, picture: Picture, speaker: Size?) {
   ui.panel("", width: :fixed(side_width), padding: (1, 0), () => {
-    ui.column(height: :fill, () => {
-      for role, member in scene.cast {
-        look = floor_plan.figure(scene, role, is_you: role == picture.you)
-        legend_entry(look, member.name + if picture.watched == role { " speaks" } else { "" })
-      }
-    })
-
+    ui.with_size((_, rows) => show_cast(scene, picture, speaker, rows))
     if picture.mark is not none { legend_entry(floor_plan.your_mark, "your mark") }
     if not picture.trail.is_empty() { legend_entry(floor_plan.your_way, "a way there") }
-    if picture.watched is some(speaker) and speaker != picture.you {
+    if picture.watched is some(watched) and watched != picture.you {
       legend_entry(floor_plan.keep_clear, "hides the speaker")
     }
 
     if not scene.seats.is_empty() { legend_entry(floor_plan.listed_seat, "a listed seat") }
   })
+}
+
+// If the cast doesn't fit, those whom she most needs to know come first, and the rest are counted.
+fn show_cast(scene: Scene, picture: Picture, speaker: Size?, rows: Size) {
+  var roles = List.filled_by(scene.cast.size, role => role)
+  if roles.size > rows {
+    groups = roles.map(role => {
+      if role == picture.you { return 0 }
+      if speaker == role { return 1 }
+      if floor_plan.is_numbered(scene, role) { 2 } else { 3 }
+    })
+
+    roles.sort_by(role => groups[role])
+    roles.truncate(max(rows - 1, 0))
+  }
+
+  for role in roles {
+    look = floor_plan.figure(scene, role, is_you: role == picture.you)
+    legend_entry(look, scene.cast[role].name + if picture.watched == role { " speaks" } else { "" })
+  }
+
+  if roles.size < scene.cast.size {
+    ui.label("and {scene.cast.size - roles.size} more", style: faint)
+  }
 }
 
 fn legend_entry(look: Look, meaning: Str) {
@@ -244,7 +263,7 @@ fn show_notes(plan: Plan, edit app: App, walk: Walk) {
   show_heading(plan, app, walk)
   ui.row(height: :fill, () => {
     show_stage(plan.scene, stage_title, picture)
-    show_legend(plan.scene, picture)
+    show_legend(plan.scene, picture, picture.watched)
   })
 
   verdict = if walk.notes.is_empty() {
