@@ -485,6 +485,51 @@ test "a passage that she has just learned can't be set aside" {
   expect sitting.press("x") == clean
 }
 
+const request = "Make the window at least 50 by 20"
+
+// The words on a screen, however they're wrapped.
+fn words_on(screen: Str) -> Text { screen.words().list().join(" ") }
+
+test "a window that's too small asks for a larger one, and her keys do nothing there" {
+  var sitting = Sitting(sample_scene)
+  _ = sitting.press("\r" + right)
+  for size in [(49, 24), (80, 19), (40, 12), (12, 8)] {
+    sitting.session.resize(size)
+    for key in ["", up, down, left, right, " ", "\r", "h", "x"] {
+      expect words_on(sitting.press(key)) == "{request} q quits"
+    }
+  }
+
+  sitting.session.resize((50, 20))
+  screen = sitting.wait(5)
+  expect sitting.app.screen is :walking(walk)
+    and walk.square.name() == "C1"
+    and walk.notes.is_empty()
+  expect ["1 ███ · YOU", "next:", "3 steps to the cue"].all(phrase => screen.contains(phrase))
+}
+
+test "q quits from a window that's too small" {
+  var sitting = Sitting(sample_scene)
+  sitting.session.resize((40, 12))
+  _ = sitting.press("q")
+  expect sitting.session.has_quit()
+}
+
+test "a hold waits while the window is too small" {
+  var sitting = Sitting(study + "cue 9 (Dawn)")
+  _ = sitting.press("\r\r")
+  expect sitting.wait(2).contains("7 steps to the cue")
+
+  // Its next step falls due just as the window shrinks.
+  sitting.session.advance(hold_pace)
+  sitting.session.resize((40, 12))
+  _ = sitting.press(down)
+  _ = sitting.wait(20)
+  sitting.session.resize((80, 24))
+  expect sitting.press("").contains("7 steps to the cue")
+  expect sitting.wait(3).contains("4 steps to the cue")
+}
+
 test "no run of keys breaks the screen, at any size" (choices: List<u8>, columns: u8, rows: u8) {
   keys = [up, down, left, right, " ", " ", "\r", "\r", "x", "h", "\t"]
   var sitting = Sitting(two_passages)
