@@ -530,6 +530,44 @@ test "a hold waits while the window is too small" {
   expect sitting.wait(3).contains("4 steps to the cue")
 }
 
+// Its report, its cast, its speech and her notes on it are all long enough to scroll.
+fn long_winded() -> Text {
+  speech = List.filled_by(150, i => "w{i}.").join(" ")
+  var scene = lined_up(dozen + List.filled_by(12, i => "Guard {i}")) + "cue 9 Bob: {speech}\n"
+  for i in 0..30 {
+    scene.add("passage Part {i}\ncue 1 (Dusk)\nmove Ann to {["D2", "A2"][i % 2]}\n")
+  }
+
+  scene
+}
+
+test "whatever she does in a small window, she's then just where she was" (seed: u64) {
+  set_time_limit(120s)
+  var rng = random.new(seed), steady = Sitting(long_winded()), shrunk = Sitting(long_winded())
+  keys = [up, up, down, down, page_down, left, right, " ", "\r", "\r", "x", "h", "\t"]
+  large = (50 + rng.below(3) * rng.below(20), 20 + rng.below(3) * rng.below(5))
+  steady.session.resize(large)
+  shrunk.session.resize(large)
+  for _ in 0..12 {
+    typed = keys[rng.below(keys.size)].repeat(if rng.below(3) == 0 { rng.below(30) } else { 1 })
+    _ = steady.press(typed)
+    _ = shrunk.press(typed)
+
+    is_narrow = rng.below(2) == 0
+    shrunk.session.resize(
+      (rng.below(if is_narrow { 50 } else { 99 }), rng.below(if is_narrow { 40 } else { 20 }))
+    )
+    _ = shrunk.press(keys[rng.below(keys.size)])
+    _ = shrunk.wait(rng.below(3))
+    shrunk.session.resize(large)
+    screen = shrunk.press("")
+    expect screen == steady.press("") and not screen.contains(request)
+    if shrunk.app.screen is :walking(_) {
+      expect screen.contains("to the cue") and screen.count("YOU") + screen.count(">!<") >= 2
+    }
+  }
+}
+
 test "no run of keys breaks the screen, at any size" (choices: List<u8>, columns: u8, rows: u8) {
   keys = [up, down, left, right, " ", " ", "\r", "\r", "x", "h", "\t"]
   var sitting = Sitting(two_passages)
