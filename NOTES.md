@@ -28,6 +28,7 @@ SPEC.md leaves these open. Each has the answer that the program gives today.
 6. A passage that went wrong comes around again, until I walk it cleanly or set it aside myself.
 7. The way that I'm shown never takes me into someone when there's a way to my mark that doesn't,
    late or not.
+8. No step is taken while the window is too small.
 
 ## Other rules
 - A mistake in the file, or a mark that the set walls off, is named with its line, and the program
@@ -64,3 +65,6 @@ SPEC.md leaves these open. Each has the answer that the program gives today.
   walk list each fault by itself, in full.
 - A set that's too big for the screen is shown around her. Seats are drawn only in the room that the
   set leaves, and count whether they're drawn or not.
+- A window under 50 columns or under 20 rows shows only a request for a larger one, and that q
+  quits. Other keys do nothing, apart from Ctrl-C, Ctrl-L and Ctrl-Z, and a hold waits. When it's
+  large enough again she's just where she was, in a long speech or a list too.

@@ -26,7 +26,8 @@ const time_to_stop = 5s
 fn run_on_screen(plan: Plan, edit app: App) -> ui.Ending {
   (ending, received) = terminal.full_screen(time_to_stop, screen => with ScreenIo = screen.io() {
     ui.run(edit app, (edit draft, edit provider) => with ui.View = edit provider {
-      view.show(plan, edit draft)
+      (columns, rows) = ScreenIo.size()
+      view.show(plan, edit draft, (Size(columns), Size(rows)))
     })
   })
 

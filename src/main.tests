@@ -44,6 +44,17 @@ test "Ctrl-C isn't a success" {
   expect main() == 130
 }
 
+test "no step is taken once the terminal has shrunk, and she can still quit" {
+  run_as_written()
+  (key, exit_code) = each(("q", 0), ("\x03", 130))
+  Stdin.after(1s, "\r")
+  Terminal.after(2s, 40, 12)
+  Stdin.after(3s, " ")
+  Stdin.after(4s, key)
+  expect main() == exit_code
+  expect Stdout.out.contains("Make the window") and not Stdout.out.contains("Opening:")
+}
+
 test "the terminal is put back after SIGTERM" {
   run_as_written()  // If the signal were lost, the program would rightly keep running.
   Signals.after(1s, :term)

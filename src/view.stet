@@ -12,6 +12,10 @@ import ./traffic
 import ./walk { Note, Walk }
 import ./wording
 
+// The smallest window that she can practise in.
+const min_columns = 50
+const min_rows = 20
+
 const side_width = 26
 
 // How many rows of a speech are shown at once.
@@ -32,7 +36,37 @@ const good = Style { color: :green }
 const bad = Style { color: :red }
 
 // This runs again after every key or timer, so change the state only inside a handler.
-pub fn show(plan: Plan, edit app: App) {
+// `window` is the terminal's columns and rows. `ui.with_size` learns of a new size only after the
+// timers have run, by when a hold could have taken a step.
+pub fn show(plan: Plan, edit app: App, window: (Size, Size)) {
+  if window.0 < min_columns or window.1 < min_rows {
+    ask_for_room()
+    keep_scrolled(plan, app)
+  } else {
+    show_screen(plan, edit app)
+    show_keys(plan, edit app)
+  }
+}
+
+// A widget forgets how far it was scrolled unless it's drawn, so this draws a copy of the screen in
+// no rows. A list scrolls to its selection, so the copy selects what's at the top already.
+fn keep_scrolled(plan: Plan, take unseen: App) {
+  unseen.selected_role = ui.visible_items("cast").0
+  unseen.selected_note = ui.visible_items("notes").0
+  ui.column(width: :fixed(min_columns), height: :fixed(0), () => show_screen(plan, edit unseen))
+}
+
+// This takes every key but those that quit, redraw or suspend any program.
+fn ask_for_room() {
+  ui.text("Make the window at least {min_columns} by {min_rows}", style: bold)
+  ui.text("q quits", style: faint)
+  ui.intercept_keys(event => {
+    if event is :key(:char('q'), :plain) { ui.quit() }
+    event is not :key(:char('c' | 'l' | 'z'), :ctrl)
+  })
+}
+
+fn show_screen(plan: Plan, edit app: App) {
   match app.screen {
     :report(warnings) => show_report(plan.scene, warnings)
     :casting => show_casting(plan.scene, edit app)
@@ -40,7 +74,9 @@ pub fn show(plan: Plan, edit app: App) {
     :notes(walk) => show_notes(plan, edit app, walk)
     :finished => show_finished(plan.scene, app)
   }
+}
 
+fn show_keys(plan: Plan, edit app: App) {
   handle_keys(plan, edit app)
   ui.row(gap: 2, () => {
     if app.screen is :walking(_) {

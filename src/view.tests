@@ -14,17 +14,24 @@ const study = """
   """
 
 // The program, at 80 by 24.
-type Sitting { plan: Plan, app: App, session: ui.Session }
+type Sitting { plan: Plan, app: App, session: ui.Session, window: (Size, Size) = (80, 24) }
 
 fn Sitting.new(scene: Str) -> Sitting {
   plan = planned(scene)
   Sitting { app: App.new(plan), plan, session: ui.Session.new((80, 24)) }
 }
 
+fn Sitting.resize(edit self, window: (Size, Size)) {
+  @window = window
+  @session.resize(window)
+}
+
 // Returns the text on the screen after these keys are typed.
 fn Sitting.press(edit self, keys: Str) -> Text {
   @session.send_keys(keys)
-  @session.render((edit provider) => with ui.View = edit provider { show(@plan, edit @app) }).text()
+  @session
+    .render((edit provider) => with ui.View = edit provider { show(@plan, edit @app, @window) })
+    .text()
 }
 
 fn Sitting.wait(edit self, beats: Size) -> Text {
@@ -132,7 +139,7 @@ test "she can read on to the end of a long speech, where her cue is" {
 
 test "she's told of more when only the scrollbar's column makes a speech too long" {
   var sitting = Sitting(study + "cue 1 Ben: " + List.filled_by(44, i => "w{i}.").join(" "))
-  sitting.session.resize((78, 24))
+  sitting.resize((78, 24))
   screen = sitting.press("\r")
   expect not screen.contains("w43.") and screen.contains("Page Down for more")
 }
@@ -141,7 +148,7 @@ test "every word of every line can be read, however long" (first: u8, second: u8
   lines = [first, second].map(count => List.filled_by(count + 1, i => "w{i}."))
   cues = lines.map(words => "cue 1 Ben: {words.join(" ")}\n").join("")
   var sitting = Sitting(study + cues)
-  sitting.session.resize((50 + extra % 80, 24))
+  sitting.resize((50 + extra % 80, 24))
   for i, words in lines {
     var seen = "", screen = sitting.press(if i == 0 { "\r" } else { " " })
     expect screen.contains("Page Down for more") == not screen.contains("w{words.size - 1}.")
@@ -164,7 +171,7 @@ test "she always sees when her cue is, where to go and how" (steps: u8, length: 
   place = "far ".repeat(length % 16) + "door"
   count = Int(steps % 40) + 2
   var sitting = Sitting(study + "place {place} at A3\ncue {count} (Dusk)\nmove Ann to A3")
-  sitting.session.resize((60 + extra % 40, 24))
+  sitting.resize((60 + extra % 40, 24))
   for (key, left_to_go, next) in [("\r", count, "↓"), (down, count - 1, "stand")] {
     screen = sitting.press(key)
     expect screen.contains("{left_to_go.with_noun("step", "steps")} to the cue")
@@ -228,7 +235,7 @@ test "the legend accounts for any cast, at any height and with any help" (seed: 
   for name in names { by_need.push_unique(name) }
 
   var sitting = Sitting(lined_up(names) + "cue 1 {speaker}: Hello")
-  sitting.session.resize((80, 20 + rng.below(12)))
+  sitting.resize((80, 20 + rng.below(12)))
   _ = sitting.press(down.repeat(names.find(you) else panic("she's in the cast")))
 
   // She sees it with each kind of help, and then beside her note for walking off the stage.
@@ -322,7 +329,7 @@ test "a missed mark is listed after a step that hid the speaker from many seats"
 test "every fault of a step can be read, however many it has" (count: u8, extra: u8) {
   seats = List.filled_by(count % 40, i => "seat_{i}")
   var sitting = after_hiding_from(seats)
-  sitting.session.resize((50 + extra % 50, 24))
+  sitting.resize((50 + extra % 50, 24))
   var seen = sitting.press("")
   for _ in 0..=seats.size { seen.add(sitting.press(down)) }
   expect seats.filter(seat => not seen.contains("{seat}.")) == [] and seen.contains("D2.")
@@ -494,13 +501,13 @@ test "a window that's too small asks for a larger one, and her keys do nothing t
   var sitting = Sitting(sample_scene)
   _ = sitting.press("\r" + right)
   for size in [(49, 24), (80, 19), (40, 12), (12, 8)] {
-    sitting.session.resize(size)
+    sitting.resize(size)
     for key in ["", up, down, left, right, " ", "\r", "h", "x"] {
       expect words_on(sitting.press(key)) == "{request} q quits"
     }
   }
 
-  sitting.session.resize((50, 20))
+  sitting.resize((50, 20))
   screen = sitting.wait(5)
   expect sitting.app.screen is :walking(walk)
     and walk.square.name() == "C1"
@@ -510,7 +517,7 @@ test "a window that's too small asks for a larger one, and her keys do nothing t
 
 test "q quits from a window that's too small" {
   var sitting = Sitting(sample_scene)
-  sitting.session.resize((40, 12))
+  sitting.resize((40, 12))
   _ = sitting.press("q")
   expect sitting.session.has_quit()
 }
@@ -522,10 +529,10 @@ test "a hold waits while the window is too small" {
 
   // Its next step falls due just as the window shrinks.
   sitting.session.advance(hold_pace)
-  sitting.session.resize((40, 12))
+  sitting.resize((40, 12))
   _ = sitting.press(down)
   _ = sitting.wait(20)
-  sitting.session.resize((80, 24))
+  sitting.resize((80, 24))
   expect sitting.press("").contains("7 steps to the cue")
   expect sitting.wait(3).contains("4 steps to the cue")
 }
@@ -546,20 +553,20 @@ test "whatever she does in a small window, she's then just where she was" (seed:
   var rng = random.new(seed), steady = Sitting(long_winded()), shrunk = Sitting(long_winded())
   keys = [up, up, down, down, page_down, left, right, " ", "\r", "\r", "x", "h", "\t"]
   large = (50 + rng.below(3) * rng.below(20), 20 + rng.below(3) * rng.below(5))
-  steady.session.resize(large)
-  shrunk.session.resize(large)
+  steady.resize(large)
+  shrunk.resize(large)
   for _ in 0..12 {
     typed = keys[rng.below(keys.size)].repeat(if rng.below(3) == 0 { rng.below(30) } else { 1 })
     _ = steady.press(typed)
     _ = shrunk.press(typed)
 
     is_narrow = rng.below(2) == 0
-    shrunk.session.resize(
+    shrunk.resize(
       (rng.below(if is_narrow { 50 } else { 99 }), rng.below(if is_narrow { 40 } else { 20 }))
     )
     _ = shrunk.press(keys[rng.below(keys.size)])
     _ = shrunk.wait(rng.below(3))
-    shrunk.session.resize(large)
+    shrunk.resize(large)
     screen = shrunk.press("")
     expect screen == steady.press("") and not screen.contains(request)
     if shrunk.app.screen is :walking(_) {
@@ -571,7 +578,8 @@ test "whatever she does in a small window, she's then just where she was" (seed:
 test "no run of keys breaks the screen, at any size" (choices: List<u8>, columns: u8, rows: u8) {
   keys = [up, down, left, right, " ", " ", "\r", "\r", "x", "h", "\t"]
   var sitting = Sitting(two_passages)
-  sitting.session.resize((columns % 100, rows % 30))
+  least = each((0, 0), (min_columns, min_rows))
+  sitting.resize((least.0 + columns % 100, least.1 + rows % 30))
   for choice in choices.first_items(40) {
     _ = sitting.press(keys[choice % keys.size])
     _ = sitting.wait(choice % 3)
@@ -606,7 +614,7 @@ test "every screen of a random rehearsal agrees with a plain model" (seed: u64) 
   script = Script.new(edit rng)
   role = rng.below(model.cast.size)
   var sitting = Sitting(script.text), rehearsal = Rehearsal(script, role)
-  sitting.session.resize((170, 24))
+  sitting.resize((170, 24))
   if not script.long_moves.is_empty() { expect sitting.press("").contains("Before you start") }
   if sitting.app.screen is :report(_) { _ = sitting.press("\r") }
 
