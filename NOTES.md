@@ -1,21 +1,7 @@
 # Notes
 
 ## Open questions
-SPEC.md leaves these open. Each has the answer that the program gives today.
-- **When is "at its cue"?** A line takes the steps that the file allots it, and its cue is the last
-  of them. Someone with no move on a line has the same mark as on the line before.
-- **May she practise a scene with a move that's too long?** Yes, once it has been reported. Practice
-  gives that line as many steps as its longest move needs.
-- **Is she blamed when the director's own positions make her collide or hide a speaker?** Yes, since
-  it would happen on the night too. She's told before practice, and may set that passage aside.
-- **Should troublesome passages be remembered from one sitting to the next?** They aren't. Nothing is
-  saved.
-- **Is she blamed for a clash that two people could avoid together?** Yes. If two swap ends of a
-  corridor with a bay in it, one could wait while the other steps aside, but routes are improved for
-  one person at a time. It's reported as a collision, and neither part can be walked cleanly until
-  the director splits the move into two cues. Routes could be planned in pairs instead.
-- **May two people wait on one square behind the set?** No, it's a collision on every step, so each
-  needs a square of their own. Squares that no seat can see could be let off.
+None.
 
 ## Rules that must always hold
 1. A mark counts as met only if I'm on it at its cue, and if I am, it counts.
@@ -35,6 +21,12 @@ SPEC.md leaves these open. Each has the answer that the program gives today.
   exits with 1 before it takes over the screen.
 - Names are matched whatever their case. A place's name wins over a square that's spelled the same.
 - Cues before the first `passage` form one called "Opening".
+- A line takes the steps that the file allots it, and its cue is the last of them. Someone with no
+  move on a line has the same mark as on the line before.
+- She may practise a move that's too long, once it has been reported. Practice gives that line as
+  many steps as its longest move needs.
+- She's blamed for a clash that the director's own positions cause. She's told before practice, and
+  may set that passage aside.
 - Each passage starts with everyone, including her, where the director has them. Within a passage
   she carries on from wherever she really is.
 - A move's length is that of the shortest way around the set. If it's people who leave no way in
@@ -42,12 +34,15 @@ SPEC.md leaves these open. Each has the answer that the program gives today.
 - Someone with a move takes the quickest way that collides with nobody and keeps the speaker in
   view, waiting or going around if there are steps to spare. Failing that they avoid collisions, and
   failing that they go straight to their mark.
+- Routes are improved for one person at a time, so a clash that two could avoid only together is
+  reported as a collision, and she's blamed for it.
 - If no way is both free of collisions and in time, she's shown the quickest that collides with
   nobody, waiting if need be, with the others counted as staying on their marks after the cue. A way
   isn't free of collisions if someone runs into her once she's on her mark. She's shown the plain
   shortest only if every way collides.
 - She's told "Stay at" only when the line gives her no move and she's on her mark, and otherwise
   "Go to". A `move` to where the director already has her counts as no move.
+- Two people on one square collide, behind the set too.
 - People don't stop each other: a collision is noted, and both carry on. The set and the edge of the
   stage do stop her, which costs the step and earns a note.
 - Hiding is judged after every step of a line. A sightline that only touches the corner of her
@@ -68,3 +63,5 @@ SPEC.md leaves these open. Each has the answer that the program gives today.
 - A window under 50 columns or under 20 rows shows only a request for a larger one, and that q
   quits. Other keys do nothing, apart from Ctrl-C, Ctrl-L and Ctrl-Z, and a hold waits. When it's
   large enough again she's just where she was, in a long speech or a list too.
+- Nothing is saved from one sitting to the next.
+- No progress line is shown while a scene opens.
