@@ -11,10 +11,16 @@ None.
    called too long.
 4. Every collision of mine is noted, and I never walk through the set or off the stage.
 5. The others are on their marks at every cue, whatever I do.
-6. A passage that went wrong comes around again, until I walk it cleanly or set it aside myself.
+6. A passage that went wrong comes around again, until I walk it cleanly off book, set it aside or
+   untick it myself.
 7. The way that I'm shown never takes me into someone when there's a way to my mark that doesn't,
    late or not.
 8. No step is taken while the window is too small.
+9. A passage is called learned only if my latest counted walk of it, in this part and with my
+   present moves, was clean and wholly off book.
+10. Reopening an unchanged scene gives just the standings that I left, however the sitting ended,
+    unless I was told that saving failed.
+11. Practising one passage never changes what's saved for another passage, part or scene.
 
 ## Other rules
 - A mistake in the file, or a mark that the set walls off, is named with its line, and the program
@@ -50,7 +56,13 @@ None.
 - A sightline that passes between two wall squares, through the corner where they touch, is blocked.
   One that touches the corner of just one wall square is open. That goes for her notes, the report,
   the × squares and everyone's routes.
-- Any note at all sends a passage to the back of the queue. A clean walk counts with any help.
+- Any note at all, or any help, sends a passage to the back of the queue.
+- Whether h lasts for one walk or changes her usual help is settled as the walk starts, so a note on
+  the way doesn't alter it. The same goes for ", again", which follows the title of a passage that
+  needs more practice.
+- A passage that's set aside keeps its count of walks. One that was learned and has since had a
+  note, or been changed by the director, is set aside like any other.
+- The first passage is selected each time that the list opens.
 - No two figures look alike. Each is the start of its name's last word, or an initial and a number,
   as G2 is for Guard 2. If that could be taken for another figure, it's their number in the cast.
 - The legend lists the cast in order. If that doesn't fit, it lists her, then the speaker, even off
@@ -63,5 +75,14 @@ None.
 - A window under 50 columns or under 20 rows shows only a request for a larger one, and that q
   quits. Other keys do nothing, apart from Ctrl-C, Ctrl-L and Ctrl-Z, and a hold waits. When it's
   large enough again she's just where she was, in a long speech or a list too.
-- Nothing is saved from one sitting to the next.
+- A `title` line with nothing after it counts as no title. A file's name includes its extension, and
+  an untitled file is the same scene as one whose title is that name.
+- Marks are compared as squares and speakers by name, so renaming a place changes no standing, and
+  renaming a speaker does.
+- Nothing is written until a standing changes. A home folder that doesn't exist isn't created.
+- If `.walk-your-part` isn't a folder there's no record, so she may practise unsaved. A record that's
+  damaged during a sitting is left untouched, and saving fails.
+- A save that failed is tried again at the next change, when the list opens and on quitting, with
+  all that the sitting has done.
+- No summary is printed if she quits before picking a part, or if every passage is "not walked yet".
 - No progress line is shown while a scene opens.
