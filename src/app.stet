@@ -1,19 +1,19 @@
 // Which screen the actor is on, and what takes her to the next.
+import ./help { Help }
 import ./plan { Plan, positions_before }
 import ./practice { Practice }
+import ./progress { Outcome }
 import ./report { Warning }
 import ./square { Step }
 import ./walk { Walk }
 
 pub type Screen = report(List<Warning>) | casting | walking(Walk) | notes(Walk) | finished
 
-// How much she's shown of where to go.
-pub type Help = route | mark | off_book
-
 pub type App {
   pub readonly screen: Screen,
   pub readonly practice: Practice,
-  pub readonly help: Help = :route,
+  pub readonly help: Help = Help.new(),
+  pub readonly is_repeat: Bool = false,   // the passage needed more practice as this walk began
   pub readonly is_holding: Bool = false,  // standing still until the cue, with no key for each step
   pub selected_role: Size = 0,
   pub selected_note: Size = 0,
@@ -22,15 +22,19 @@ pub type App {
   // only when nothing is left.
   claim match @screen {
     :walking(walk) => @practice.queue.first() == walk.passage
-    :notes(walk) => @practice.queue.has(walk.passage) == not walk.notes.is_empty()
+    :notes(walk) =>
+      @practice.queue.has(walk.passage) == (not walk.notes.is_empty() or @help.was_shown)
     :finished => @practice.queue.is_empty()
     :report(_) | :casting => true
   }
-  // Unless she sets it aside, a passage leaves practice only by a walk with no notes at all.
+  // Unless she sets it aside, a passage leaves practice only by a walk with no notes and no help.
   claim every method except [set_aside] {
     every passage in old @practice.queue {
       @practice.queue.has(passage)
-        or (@screen is :notes(walk) and walk.passage == passage and walk.notes.is_empty())
+        or (@screen is :notes(walk)
+          and walk.passage == passage
+          and walk.notes.is_empty()
+          and not @help.was_shown)
     }
   }
 
@@ -58,10 +62,7 @@ pub fn App.go_on(edit self, plan: Plan) {
 
   match @screen {
     :report(_) => @screen = :casting
-    :casting | :notes(_) => {
-      @is_holding = false
-      @screen = next_passage(plan, @practice, @selected_role)
-    }
+    :casting | :notes(_) => @start_next_passage(plan)
     :walking(_) => @is_holding = true
     :finished => {}
   }
@@ -75,12 +76,24 @@ spec fn App.is_at_next_passage(self, plan: Plan) -> Bool {
     and walk.notes.is_empty()
     and positions_before(plan.scene, passage, 0).get(walk.role) == walk.square
     and not @is_holding
+    and @help.was_shown == (@help.shown is not :off_book)
+    and @help.shown
+      == if @practice.progress[passage].standing is :ready | :learned {
+        :off_book
+      } else {
+        @help.usual
+      }
 }
 
-fn next_passage(plan: Plan, practice: Practice, role: Size) -> Screen {
-  match practice.queue.first() {
-    some(passage) => :walking(Walk(plan, role, passage))
-    none => :finished
+inline fn App.start_next_passage(edit self, plan: Plan) {
+  @is_holding = false
+  if @practice.queue.first() is some(passage) {
+    standing = @practice.progress[passage].standing
+    @help.start_walk(standing)
+    @is_repeat = standing is :troublesome
+    @screen = :walking(Walk(plan, @selected_role, passage))
+  } else {
+    @screen = :finished
   }
 }
 
@@ -90,15 +103,22 @@ fn stepped(plan: Plan, take walk: Walk, step: Step) -> Walk {
   walk
 }
 
+table outcome(has_notes: Bool, had_help: Bool) -> Outcome {
+  true  | _     => :noted
+  false | true  => :clean_with_help
+  false | false => :clean_off_book
+}
+
 pub fn App.take_step(edit self, plan: Plan, step: Step) {
-  // She takes the step that she asked for, and a walk that ends with any note goes to the back of
-  // the queue.
+  // She takes the step that she asked for, and a walk that ends with any note or help goes to the
+  // back of the queue.
   claim if old @screen is :walking(before) {
     after = stepped(plan, before, step)
     if after.cue == plan.scene.passages[before.passage].cues.size {
       @screen == :notes(after)
         and @practice.queue
-          == old @practice.queue[1..] + if after.notes.is_empty() { [] } else { [before.passage] }
+          == old @practice.queue[1..]
+            + if after.notes.is_empty() and not @help.was_shown { [] } else { [before.passage] }
     } else {
       @screen == :walking(after) and @practice == old @practice
     }
@@ -106,13 +126,13 @@ pub fn App.take_step(edit self, plan: Plan, step: Step) {
     @screen == old @screen and @practice == old @practice
   }
 
-  claim not @is_holding
+  claim not @is_holding and @help == old @help
 
   @is_holding = false
   if edit @screen is :walking(walk) {
     walk.take_step(plan, step)
     if walk.is_over(plan) {
-      @practice.finish_walk(has_notes: not walk.notes.is_empty())
+      @practice.finish_walk(outcome(not walk.notes.is_empty(), @help.was_shown))
       @selected_note = 0
       @screen = :notes(walk)
     }
@@ -145,17 +165,13 @@ pub fn App.set_aside(edit self, plan: Plan) {
 
   if @screen is :walking(walk) | :notes(walk) {
     @practice.set_aside(walk.passage)
-    @is_holding = false
-    @screen = next_passage(plan, @practice, @selected_role)
+    @start_next_passage(plan)
   }
 }
 
 pub fn App.change_help(edit self) {
   claim self == App { ..old self, help: @help }
+  claim if @screen is :walking(_) { @help.was_shown }
 
-  @help = match @help {
-    :route => :mark
-    :mark => :off_book
-    :off_book => :route
-  }
+  if @screen is :walking(_) { @help.change_in_walk() }
 }

@@ -40,7 +40,7 @@ fn run_on_screen(plan: Plan, edit app: App) -> ui.Ending {
 fn print_progress(plan: Plan, app: App) {
   if app.practice.progress.all(progress => progress.standing is :unwalked) { return }
   for i, progress in app.practice.progress {
-    Console.print(printf.replace_control_chars(wording.progress(plan.scene.passages[i], progress)))
+    Console.print(printf.replace_control_chars(wording.summary(plan.scene.passages[i], progress)))
   }
 }
 

@@ -226,9 +226,12 @@ pub fn Crossing.soonest(self) -> Int? {
   none
 }
 
+const full_help = 0
+const no_help = 2
+
 // `figures` has where everyone is, and `verdict` what she was told of her last step. `notes` has
 // those of the walk of `passage`, which is under way or has just ended, and `moments` how the
-// stage looked at each.
+// stage looked at each. `helps` has each level of help that she has had in that walk.
 pub type Rehearsal {
   script: Script,
   role: Int,
@@ -243,6 +246,9 @@ pub type Rehearsal {
   verdict: Text = "",
   notes: List<Text> = [],
   moments: List<List<Text>> = [],
+  usual_help: Int = full_help,
+  helps: List<Int> = [],
+  outcome_before: Text = "",
 }
 
 pub fn Rehearsal.new(take script: Script, role: Int) -> Rehearsal {
@@ -255,12 +261,27 @@ pub fn Rehearsal.is_finished(self) -> Bool { @queue.is_empty() }
 
 pub fn Rehearsal.is_walking(self) -> Bool { @cue < @script.passages[@passage].size }
 
-pub fn Rehearsal.has_notes(self) -> Bool { not @notes.is_empty() }
+pub fn Rehearsal.will_come_around(self) -> Bool { @queue.has(@passage) }
 
 pub fn Rehearsal.start_walk(edit self) {
   (@passage, @cue, @step, @marks_met, @verdict, @notes) = (@queue[0], 0, 0, 0, "", [])
   @figures = @script.passages[@passage][0].starts
   @moments.clear()
+  @outcome_before = @outcomes[@passage]
+  @helps = [if @was_ready_or_learned() { no_help } else { @usual_help }]
+}
+
+fn Rehearsal.was_ready_or_learned(self) -> Bool {
+  @outcome_before.starts_with("ready") or @outcome_before.starts_with("learned")
+}
+
+fn Rehearsal.help(self) -> Int { @helps[@helps.size - 1] }
+
+pub fn Rehearsal.has_full_help(self) -> Bool { @help() == full_help }
+
+pub fn Rehearsal.change_help(edit self) {
+  @helps.push((@help() + 1) % 3)
+  if not @was_ready_or_learned() { @usual_help = @help() }
 }
 
 pub fn Rehearsal.set_aside(edit self) {
@@ -306,9 +327,17 @@ pub fn Rehearsal.take_step(edit self, plan: Plan, offset: Point) {
   (@cue, @step) = (@cue + 1, 0)
   if @is_walking() { return }
   @walks[@passage] += 1
-  @outcomes[@passage] = "learned in {@walks[@passage].with_noun("walk", "walks")}"
+  count = @walks[@passage].with_noun("walk", "walks")
+  @outcomes[@passage] = if not @notes.is_empty() {
+    "needs more practice, after {count}"
+  } else if @helps == [no_help] {
+    "learned in {count}"
+  } else {
+    "ready to try off book, after {count}"
+  }
+
   @queue.remove(0)
-  if not @notes.is_empty() { @queue.push(@passage) }
+  if not @outcomes[@passage].starts_with("learned") { @queue.push(@passage) }
 }
 
 fn Rehearsal.faults(self, line: Line, before: [Point], aim: Point) -> List<Text> {
@@ -344,6 +373,7 @@ pub fn Rehearsal.phrases(self) -> List<Text> {
   if not @is_walking() {
     outcome = if @notes.is_empty() { "A clean walk" } else { "This passage will come around again" }
     score = "{outcome} · {@marks_met} of {lines.size.with_noun("mark", "marks")} met"
+    if @outcomes[@passage].starts_with("ready") { return [heading, score, "Now try it off book"] }
     return [heading, score] + @notes.first_items(5)
   }
 
@@ -352,10 +382,10 @@ pub fn Rehearsal.phrases(self) -> List<Text> {
   verb = if not has_move and @figures[@role] == line.marks[@role] { "Stay at" } else { "Go to" }
   [
     heading,
-    " Part {@passage}{if @walks[@passage] > 0 { ", again" } else { "" }} ",
+    " Part {@passage}{if @outcome_before.starts_with("needs") { ", again" } else { "" }} ",
     "Cue {@cue + 1} of {lines.size}",
     " {(line.steps - @step).with_noun("step", "steps")} to the cue",
-    "{verb} {name(line.marks[@role])}",
+    if @help() == no_help { "Off book" } else { "{verb} {name(line.marks[@role])}" },
   ]
 }
 
@@ -363,19 +393,21 @@ pub fn Rehearsal.last_step(self) -> Text { @verdict }
 
 // The rows of the stage as they're drawn now, during a walk.
 pub fn Rehearsal.drawn(self) -> List<Text> {
-  picture(@script.passages[@passage][@cue], @figures, @role)
+  picture(@script.passages[@passage][@cue], @figures, @role, is_off_book: @help() == no_help)
 }
 
 // The rows of the stage at the moment of each note.
 pub fn Rehearsal.drawn_at_notes(self) -> List<List<Text>> { @moments }
 
-fn picture(line: Line, figures: [Point], you: Int) -> List<Text> {
+fn picture(line: Line, figures: [Point], you: Int, is_off_book: Bool = false) -> List<Text> {
   List.filled_by(drawing.size, row => {
-    List.filled_by(drawing[row].size, column => look(line, figures, you, (column, row))).join("")
+    List
+      .filled_by(drawing[row].size, column => look(line, figures, you, (column, row), is_off_book))
+      .join("")
   })
 }
 
-fn look(line: Line, figures: [Point], you: Int, point: Point) -> Text {
+fn look(line: Line, figures: [Point], you: Int, point: Point, is_off_book: Bool) -> Text {
   if figures.count(other => other == point) > 1 { return ">!<" }
   if figures.find(point) is some(role) {
     return if role == you { "YOU" } else { cast[role].pad_end(3) }
@@ -383,6 +415,7 @@ fn look(line: Line, figures: [Point], you: Int, point: Point) -> Text {
 
   if walls.has(point) { return "███" }
   if furniture.has(point) { return "░T░" }
+  if is_off_book { return " · " }
   if point == line.marks[you] { return "[ ]" }
   is_in_view = line.speaker is some(speaker)
     and speaker != you

@@ -4,6 +4,20 @@ import ./scene_file
 import ./square { Square, Step }
 import ./walk { Walk }
 
+pub const tea = """
+  title Tea
+  |....|
+  |....|
+  role Ann at A1
+  role Bob at D2
+  passage One
+  cue 2 Bob: Come in.
+    move Ann to C1
+  passage Two
+  cue 1 Bob: Sit.
+    move Ann to C2
+  """
+
 pub fn at(name: Str) -> Square { Square.from_name(name) else panic("that isn't a square") }
 
 pub fn planned(text: Str) -> Plan { Plan.of(scene_file.read(text)) }

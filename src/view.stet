@@ -1,8 +1,9 @@
 // What the screen shows, and what each key does.
 import extra/term_ui as ui
 import extra/tui { Key, Run, Style }
-import ./app { App, Help }
+import ./app { App }
 import ./floor_plan { Look, Picture }
+import ./help
 import ./plan { Plan }
 import ./report { Warning }
 import ./scene { Scene }
@@ -103,7 +104,7 @@ fn handle_keys(plan: Plan, edit app: App) {
 
     if ui.is_pressed(:enter, help: "hold") { app.go_on(plan) }
     if app.is_holding and ui.every("hold", hold_pace) { app.keep_holding(plan) }
-    if ui.is_pressed(:char('h'), help: change_of_help(app.help)) { app.change_help() }
+    if ui.is_pressed(:char('h'), help: change_of_help(app.help.shown)) { app.change_help() }
   } else if app.screen is not :finished {
     if ui.is_pressed(:enter, help: "go on") { app.go_on(plan) }
   }
@@ -115,7 +116,7 @@ fn handle_keys(plan: Plan, edit app: App) {
   if ui.is_pressed(:char('q'), help: "quit") { ui.quit() }
 }
 
-table change_of_help(current: Help) -> Str {
+table change_of_help(current: help.Level) -> Str {
   :route    => "less help"
   :mark     => "off book"
   :off_book => "help"
@@ -172,21 +173,20 @@ fn show_heading(plan: Plan, app: App, walk: Walk) {
 fn show_walk(plan: Plan, app: App, walk: Walk) {
   staging = walk.staging(plan)
   var picture = Picture { figures: walk.figures(plan), you: walk.role }, prompt = "Off book"
-  if app.help is not :off_book {
+  if app.help.shown is not :off_book {
     picture.mark = staging.cue.marks[walk.role]
     picture.watched = staging.cue.speaker
     prompt = wording.instruction(plan.scene, staging, walk)
   }
 
-  if app.help is :route {
+  if app.help.shown is :route {
     picture.trail = traffic.advice(plan.scene, staging, walk.role, walk.square, walk.step).squares
     prompt.add(" · next: {step_name(walk.square, picture.trail.get(1) else walk.square)}")
   }
 
   show_heading(plan, app, walk)
   ui.row(height: :fill, () => {
-    is_repeat = app.practice.progress[walk.passage].standing is :troublesome
-    title = plan.scene.passages[walk.passage].title + if is_repeat { ", again" } else { "" }
+    title = plan.scene.passages[walk.passage].title + if app.is_repeat { ", again" } else { "" }
     show_stage(plan.scene, title, picture)
     show_legend(plan.scene, picture, staging.cue.speaker)
   })
@@ -310,7 +310,12 @@ fn show_notes(plan: Plan, edit app: App, walk: Walk) {
 
   title = "{verdict} · {walk.marks_met} of {walk.cue.with_noun("mark", "marks")} met"
   ui.panel(title, height: :fixed(7), padding: (1, 0), () => {
-    if walk.notes.is_empty() { return ui.label("✓ No notes.", style: good) }
+    if walk.notes.is_empty() {
+      ui.label("✓ No notes.", style: good)
+      if app.help.was_shown { ui.label("Now try it off book.", style: bold) }
+      return
+    }
+
     app.selected_note = ui.list("notes", notes.size, app.selected_note, i => {
       note = notes[i]
       ui.text("Cue {note.cue + 1}, step {note.step}: {wording.note(plan, walk, note)}")
@@ -324,7 +329,7 @@ fn show_finished(scene: Scene, app: App) {
     ui.scroll_list("passages", scene.passages.size, i => {
       progress = app.practice.progress[i]
       style = if progress.standing is :learned { good } else { faint }
-      ui.text(wording.progress(scene.passages[i], progress), style: style)
+      ui.text(wording.summary(scene.passages[i], progress), style: style)
     })
   })
 }

@@ -1,7 +1,7 @@
 // A Session runs the view with no terminal.
 import random
 import ./model { Rehearsal, Script }
-import ./samples { planned }
+import ./samples { planned, tea }
 
 const study = """
   title Study
@@ -41,6 +41,11 @@ fn Sitting.wait(edit self, beats: Size) -> Text {
   }
 
   @press("")
+}
+
+fn Sitting.summary(self) -> List<Text> {
+  passages = @plan.scene.passages
+  List.filled_by(passages.size, i => wording.summary(passages[i], @app.practice.progress[i]))
 }
 
 const up = "\x1b[A"
@@ -271,9 +276,10 @@ test "a missed mark is noted, and its passage comes around again" {
 
   expect sitting.press("\r").contains("Parting")
   expect sitting.press(down + "\r").contains("Arrival, again")
-  ending = sitting.press(right + left + right + "\r" + right + "  \r")
-  expect ending.contains("Arrival: learned in 3 walks")
-    and ending.contains("Parting: learned in 1 walk")
+  _ = sitting.press(right + left + right + "\r" + down + "\r" + right + "  \r")
+  ending = sitting.press(right + "  \r")
+  expect ending.contains("Arrival: learned in 4 walks")
+    and ending.contains("Parting: learned in 2 walks")
 }
 
 test "any one kind of note brings a passage around, however often she has walked it" {
@@ -292,7 +298,7 @@ test "any one kind of note brings a passage around, however often she has walked
     expect screen.contains(note) and screen.count("Cue 1, step") == 1
   }
 
-  expect sitting.press("\r  \r").contains("Opening: learned in 13 walks")
+  expect sitting.press("\r  \r  \r").contains("Opening: learned in 14 walks")
 }
 
 test "a collision is shown as it happens, and is in the notes" {
@@ -431,13 +437,19 @@ const sample_scene: Str = embed "../scenes/the-will.txt"
 test "whichever part she takes, pressing the keys that she's shown earns no notes" {
   var sitting = Sitting(sample_scene)
   var screen = sitting.press(down.repeat(each(0..3)) + "\r")
+  var by_heart = ""
   for _ in 0..3 {
-    while key_shown(screen) is some(key) { screen = sitting.press(key) }
+    while key_shown(screen) is some(key) {
+      by_heart.add(key)
+      screen = sitting.press(key)
+    }
+
     expect screen.contains("A clean walk")
+    by_heart.add("\r")
     screen = sitting.press("\r")
   }
 
-  expect screen.count("learned in 1 walk") == 3
+  expect sitting.press(by_heart).count("learned in 2 walks") == 3
 }
 
 test "she's shown when to wait, and then when to go" {
@@ -487,9 +499,41 @@ test "a passage can be set aside as she walks it, or from its notes" {
 
 test "a passage that she has just learned can't be set aside" {
   var sitting = Sitting(two_passages)
-  clean = sitting.press("\r" + right + "  ")
+  clean = sitting.press("\r" + right + "  \rx" + right + "  ")
   expect clean.contains("A clean walk") and not clean.contains("set aside")
   expect sitting.press("x") == clean
+}
+
+test "a clean walk with help comes around, and then starts off book" {
+  var sitting = Sitting(tea)
+  for keys in [right + right, down] {
+    notes = sitting.press("\r" + keys)
+    expect notes.contains("Now try it off book") and notes.contains("2 passages to go")
+  }
+
+  screen = sitting.press("\r")
+  expect screen.contains("Off book") and not screen.contains("[ ]") and not screen.contains("•")
+  learned = sitting.press(right + right)
+  expect learned.contains("1 passage to go") and not learned.contains("Now try")
+  expect sitting.summary()
+    == ["One: learned in 2 walks", "Two: ready to try off book, after 1 walk"]
+}
+
+test "a walk isn't off book if she has had help, even before her first step" {
+  var sitting = Sitting(tea)
+  expect sitting.press("\rhh" + right + right + "\r").contains("Off book")
+  expect sitting.press("hhh").contains("Off book")
+  _ = sitting.press(down)
+  expect sitting.summary()
+    == ["One: ready to try off book, after 1 walk", "Two: ready to try off book, after 1 walk"]
+}
+
+test "help in a passage that was ready lasts for that walk only, even after a note" {
+  var sitting = Sitting(study + "cue 2 (Dawn)")
+  expect sitting.press("\r  \r").contains("Off book")
+  with_mark = sitting.press(each("hh" + up, up + "hh"))
+  expect with_mark.contains("Stay at A2") and not with_mark.contains("next:")
+  expect sitting.press(" \r").contains("next: stand")
 }
 
 const request = "Make the window at least 50 by 20"
@@ -608,6 +652,13 @@ fn expect_stage(screen: Str, rows: [Text]) {
   for i, row in rows { expect screen.lines()[3 + i].starts_with("│  {i + 1} {row}") }
 }
 
+// The model doesn't draw her way, so this returns the key that takes it away, if it's shown.
+fn hide_way(edit rehearsal: Rehearsal) -> Text {
+  if not rehearsal.has_full_help() { return "" }
+  rehearsal.change_help()
+  "h"
+}
+
 test "every screen of a random rehearsal agrees with a plain model" (seed: u64) {
   set_time_limit(120s)
   var rng = random.new(seed)
@@ -618,14 +669,18 @@ test "every screen of a random rehearsal agrees with a plain model" (seed: u64) 
   if not script.long_moves.is_empty() { expect sitting.press("").contains("Before you start") }
   if sitting.app.screen is :report(_) { _ = sitting.press("\r") }
 
-  // The h takes away her way, which the model doesn't draw, and leaves her mark.
-  var key = down.repeat(role) + "\rh"
+  var key = down.repeat(role) + "\r"
   while not rehearsal.is_finished() {
     rehearsal.start_walk()
-    expect_as_modeled(sitting.press(key), rehearsal)
+    expect_as_modeled(sitting.press(key + hide_way(edit rehearsal)), rehearsal)
 
     // She mostly keeps to the director's route, so that some walks are clean.
     while rehearsal.is_walking() and rng.below(40) > 0 {
+      if rng.below(20) == 0 {
+        rehearsal.change_help()
+        expect_as_modeled(sitting.press("h" + hide_way(edit rehearsal)), rehearsal)
+      }
+
       offset = if rng.below(8) > 0 {
         rehearsal.planned_step(sitting.plan)
       } else {
@@ -643,7 +698,7 @@ test "every screen of a random rehearsal agrees with a plain model" (seed: u64) 
       }
     }
 
-    key = if rehearsal.is_walking() or (rehearsal.has_notes() and rng.below(4) == 0) {
+    key = if rehearsal.is_walking() or (rehearsal.will_come_around() and rng.below(4) == 0) {
       "x"
     } else {
       "\r"

@@ -1,7 +1,7 @@
 // What the actor is told about her walks.
 import ./judge { Fault }
 import ./plan { Plan }
-import ./practice { Progress }
+import ./progress { Progress }
 import ./scene { Cue, Passage, Scene }
 import ./staging { Staging }
 import ./walk { Note, Walk }
@@ -39,11 +39,12 @@ fn fault(scene: Scene, staging: Staging, role: Size, what: Fault) -> Text {
   }
 }
 
-pub fn progress(passage: Passage, so_far: Progress) -> Text {
+pub fn summary(passage: Passage, so_far: Progress) -> Text {
   walks = so_far.walks.with_noun("walk", "walks")
   outcome = match so_far.standing {
     :unwalked => "not walked yet"
     :troublesome => "needs more practice, after {walks}"
+    :ready => "ready to try off book, after {walks}"
     :learned => "learned in {walks}"
     :set_aside => "set aside"
   }

@@ -8,6 +8,8 @@ terminal = Terminal("title Study\n|...\nrole Ann at A1\ncue 1 (Dawn)\nmove Ann t
 terminal.wait_for("Study")
 terminal.type("\r ")
 terminal.wait_for("Missed")
+terminal.type("\r" + RIGHT)
+terminal.wait_for("Now try it off book")
 terminal.type("\r" + RIGHT + "\r")
 terminal.wait_for("learned")
-assert "Opening: learned in 2 walks" in terminal.quit()
+assert "Opening: learned in 3 walks" in terminal.quit()
