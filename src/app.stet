@@ -120,17 +120,32 @@ pub fn App.take_step(edit self, plan: Plan, step: Step) {
           == old @practice.queue[1..]
             + if after.notes.is_empty() and not @help.was_shown { [] } else { [before.passage] }
     } else {
-      @screen == :walking(after) and @practice == old @practice
+      @screen == :walking(after) and @practice.queue == old @practice.queue
     }
   } else {
     @screen == old @screen and @practice == old @practice
+  }
+
+  // A walk counts once: at its first note, or else at its end.
+  claim if old @screen is :walking(before) {
+    after = stepped(plan, before, step)
+    if before.notes.is_empty() and not after.notes.is_empty() {
+      @practice.follows(old @practice, before.passage, :noted)
+    } else if after.notes.is_empty() and @screen is :notes(_) {
+      earned: Outcome = if @help.was_shown { :clean_with_help } else { :clean_off_book }
+      @practice.follows(old @practice, before.passage, earned)
+    } else {
+      @practice.progress == old @practice.progress
+    }
   }
 
   claim not @is_holding and @help == old @help
 
   @is_holding = false
   if edit @screen is :walking(walk) {
+    was_clean = walk.notes.is_empty()
     walk.take_step(plan, step)
+    if was_clean and not walk.notes.is_empty() { @practice.count_first_note() }
     if walk.is_over(plan) {
       @practice.finish_walk(outcome(not walk.notes.is_empty(), @help.was_shown))
       @selected_note = 0

@@ -254,7 +254,13 @@ pub type Rehearsal {
 pub fn Rehearsal.new(take script: Script, role: Int) -> Rehearsal {
   count = script.passages.size
   queue = List.filled_by(count, passage => Int(passage))
-  Rehearsal { script, role, queue, outcomes: List.filled(count, ""), walks: List.filled(count, 0) }
+  Rehearsal {
+    script,
+    role,
+    queue,
+    outcomes: List.filled(count, "not walked yet"),
+    walks: List.filled(count, 0),
+  }
 }
 
 pub fn Rehearsal.is_finished(self) -> Bool { @queue.is_empty() }
@@ -317,6 +323,7 @@ pub fn Rehearsal.take_step(edit self, plan: Plan, offset: Point) {
   faults = @faults(line, before, aim)
   note = faults.join(" ")
   @verdict = if note != "" { "✗ {note}" } else if is_cue { "✓ On your mark." } else { "" }
+  if @notes.is_empty() and note != "" { @count_walk("needs more practice, after") }
   for fault in faults {
     @notes.push("Cue {@cue + 1}, step {@step}: {fault}")
     @moments.push(picture(line, @figures, @role))
@@ -326,18 +333,17 @@ pub fn Rehearsal.take_step(edit self, plan: Plan, offset: Point) {
   if @figures[@role] == line.marks[@role] { @marks_met += 1 }
   (@cue, @step) = (@cue + 1, 0)
   if @is_walking() { return }
-  @walks[@passage] += 1
-  count = @walks[@passage].with_noun("walk", "walks")
-  @outcomes[@passage] = if not @notes.is_empty() {
-    "needs more practice, after {count}"
-  } else if @helps == [no_help] {
-    "learned in {count}"
-  } else {
-    "ready to try off book, after {count}"
+  if @notes.is_empty() {
+    @count_walk(if @helps == [no_help] { "learned in" } else { "ready to try off book, after" })
   }
 
   @queue.remove(0)
   if not @outcomes[@passage].starts_with("learned") { @queue.push(@passage) }
+}
+
+fn Rehearsal.count_walk(edit self, standing: Str) {
+  @walks[@passage] += 1
+  @outcomes[@passage] = "{standing} {@walks[@passage].with_noun("walk", "walks")}"
 }
 
 fn Rehearsal.faults(self, line: Line, before: [Point], aim: Point) -> List<Text> {
@@ -424,5 +430,5 @@ fn look(line: Line, figures: [Point], you: Int, point: Point, is_off_book: Bool)
 }
 
 pub fn Rehearsal.summary(self) -> List<Text> {
-  List.filled_by(@outcomes.size, passage => "Part {passage}: {@outcomes[passage]} ")
+  List.filled_by(@outcomes.size, passage => "Part {passage}: {@outcomes[passage]}")
 }

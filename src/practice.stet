@@ -22,25 +22,46 @@ pub fn Practice.new(passage_count: Size) -> Practice {
   practice
 }
 
-// Records a walk through the whole of the first passage in the queue.
+// Counts the walk that's under way, whether or not she goes on to finish it.
+pub fn Practice.count_first_note(edit self) {
+  require @queue.size > 0
+  claim @queue == old @queue and @follows(old self, @queue[0], :noted)
+
+  @record(@queue[0], :noted)
+}
+
+// Ends the walk of the first passage in the queue. One that had a note has been counted already.
 pub fn Practice.finish_walk(edit self, outcome: Outcome) {
   require @queue.size > 0
   spec walked = old @queue[0]
   claim @queue == old @queue[1..] + if outcome is :noted | :clean_with_help { [walked] } else { [] }
-  claim @progress == (old @progress).with_item_at(walked, (old @progress[walked]).after(outcome))
+  claim if outcome is :noted {
+    @progress == old @progress
+  } else {
+    @follows(old self, walked, outcome)
+  }
 
   passage = @queue.remove(0)
   if outcome is :noted | :clean_with_help { @queue.push(passage) }
-  @progress[passage] = @progress[passage].after(outcome)
+  if outcome is not :noted { @record(passage, outcome) }
 }
 
 // Takes a passage out of practice.
 pub fn Practice.set_aside(edit self, passage: Size) {
   require passage < @progress.size
   claim @queue == (old @queue).filter(each => each != passage)
-  claim @progress
-    == (old @progress).with_item_at(passage, (old @progress[passage]).after(:set_aside))
+  claim @follows(old self, passage, :set_aside)
 
   @queue.retain(each => each != passage)
-  @progress[passage] = @progress[passage].after(:set_aside)
+  @record(passage, :set_aside)
+}
+
+inline fn Practice.record(edit self, passage: Size, outcome: Outcome) {
+  @progress[passage] = @progress[passage].after(outcome)
+}
+
+// This passage has had this outcome since `before`, and no other passage has had any.
+pub spec fn Practice.follows(self, before: Practice, passage: Size, outcome: Outcome) -> Bool {
+  so_far = before.progress.get(passage) else return false
+  @progress == before.progress.with_item_at(passage, so_far.after(outcome))
 }

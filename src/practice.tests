@@ -2,6 +2,7 @@ test "the scene is walked in order, and then the troublesome passages until they
   var practice = Practice(3), order = List<Size>()
   for has_notes in [true, false, true, true, false, false] {
     order.push(practice.queue[0])
+    if has_notes { practice.count_first_note() }
     practice.finish_walk(if has_notes { :noted } else { :clean_off_book })
   }
 
@@ -12,6 +13,7 @@ test "the scene is walked in order, and then the troublesome passages until they
 
 test "a passage that's set aside doesn't come around" {
   var practice = Practice(2)
+  practice.count_first_note()
   practice.finish_walk(:noted)
   practice.set_aside(0)
   expect practice.queue == [1] and practice.progress[0].standing is :set_aside

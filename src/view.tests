@@ -536,6 +536,16 @@ test "help in a passage that was ready lasts for that walk only, even after a no
   expect sitting.press(" \r").contains("next: stand")
 }
 
+test "a walk counts from its first note, and only once" {
+  var sitting = Sitting(study + "cue 4 (Dawn)")
+  _ = sitting.press("\r ")
+  expect sitting.summary() == ["Opening: not walked yet"]
+  for _ in 0..3 {
+    expect not sitting.press(up).contains("Opening, again")
+    expect sitting.summary() == ["Opening: needs more practice, after 1 walk"]
+  }
+}
+
 const request = "Make the window at least 50 by 20"
 
 // The words on a screen, however they're wrapped.
@@ -690,6 +700,7 @@ test "every screen of a random rehearsal agrees with a plain model" (seed: u64) 
       (_, arrow) = arrows.first_where(each => each.0 == offset) else panic("a leap")
       rehearsal.take_step(sitting.plan, offset)
       expect_as_modeled(sitting.press(arrow), rehearsal)
+      expect sitting.summary() == rehearsal.summary()
     }
 
     if not rehearsal.is_walking() {
@@ -708,5 +719,5 @@ test "every screen of a random rehearsal agrees with a plain model" (seed: u64) 
   }
 
   ending = sitting.press(key)
-  for outcome in rehearsal.summary() { expect ending.contains(outcome) }
+  for outcome in rehearsal.summary() { expect ending.contains("{outcome} ") }
 }
