@@ -1,13 +1,19 @@
 // Which screen the actor is on, and what takes her to the next.
 import ./help { Help }
 import ./plan { Plan, positions_before }
-import ./practice { Practice }
-import ./progress { Outcome }
+import ./practice { Practice, is_just_ticked }
+import ./progress { Outcome, Progress }
 import ./report { Warning }
 import ./square { Step }
 import ./walk { Walk }
 
-pub type Screen = report(List<Warning>) | casting | walking(Walk) | notes(Walk) | finished
+pub type Screen =
+  | report(List<Warning>)
+  | casting
+  | choosing(List<Bool>)  // whether each passage is ticked
+  | walking(Walk)
+  | notes(Walk)
+  | finished
 
 pub type App {
   pub readonly screen: Screen,
@@ -16,6 +22,7 @@ pub type App {
   pub readonly is_repeat: Bool = false,   // the passage needed more practice as this walk began
   pub readonly is_holding: Bool = false,  // standing still until the cue, with no key for each step
   pub selected_role: Size = 0,
+  pub selected_passage: Size = 0,
   pub selected_note: Size = 0,
 }
   // She walks the passage that's next, it's still to come if she has notes on it, and practice ends
@@ -25,12 +32,14 @@ pub type App {
     :notes(walk) =>
       @practice.queue.has(walk.passage) == (not walk.notes.is_empty() or @help.was_shown)
     :finished => @practice.queue.is_empty()
-    :report(_) | :casting => true
+    :report(_) | :casting | :choosing(_) => true
   }
-  // Unless she sets it aside, a passage leaves practice only by a walk with no notes and no help.
+  // Unless she sets it aside or unticks it, a passage leaves practice only by a walk with no notes
+  // and no help.
   claim every method except [set_aside] {
     every passage in old @practice.queue {
       @practice.queue.has(passage)
+        or (old @screen is :choosing(ticks) and ticks.get(passage) == false)
         or (@screen is :notes(walk)
           and walk.passage == passage
           and walk.notes.is_empty()
@@ -41,7 +50,7 @@ pub type App {
 pub fn App.new(plan: Plan) -> App {
   // If there's anything to report, that comes first.
   claim if not report.warnings(plan).is_empty() { result.screen == :report(report.warnings(plan)) }
-  claim result.practice.queue == range_list(0, plan.scene.passages.size)
+  claim result.practice.progress == List.filled(plan.scene.passages.size, Progress {})
 
   warnings = report.warnings(plan)
   App {
@@ -52,20 +61,65 @@ pub fn App.new(plan: Plan) -> App {
 
 // Goes on to the next screen, or in a walk, to the next cue.
 pub fn App.go_on(edit self, plan: Plan) {
-  claim @practice == old @practice
+  claim @practice.progress == old @practice.progress
+  claim old @screen is :choosing(_) or @practice == old @practice
   claim match old @screen {
     :report(_) => @screen is :casting
-    :casting | :notes(_) => @is_at_next_passage(plan)
+    :casting => @is_at_new_list()
+    :choosing(ticks) => if ticks.has(true) {
+      is_just_ticked(@practice.queue, ticks) and @is_at_next_passage(plan)
+    } else {
+      self == old self
+    }
+    :notes(_) => @is_at_next_passage(plan)
     :walking(_) => @screen == old @screen and @is_holding
     :finished => @screen is :finished
   }
 
   match @screen {
     :report(_) => @screen = :casting
-    :casting | :notes(_) => @start_next_passage(plan)
+    :casting => @open_list()
+    :choosing(ticks) => if ticks.has(true) {
+      @practice.start(ticks)
+      @start_next_passage(plan)
+    }
+    :notes(_) => @start_next_passage(plan)
     :walking(_) => @is_holding = true
     :finished => {}
   }
+}
+
+// Lists the passages for her to choose from, leaving any walk that's under way.
+pub fn App.open_list(edit self) {
+  claim @is_at_new_list() and @practice == old @practice and @help == old @help
+
+  @is_holding = false
+  @selected_passage = 0
+  @screen = :choosing(@practice.progress.map(so_far => so_far.standing.is_due))
+}
+
+// The first passage is selected, and those that are neither learned nor set aside are ticked.
+spec fn App.is_at_new_list(self) -> Bool {
+  @screen is :choosing(ticks)
+    and @selected_passage == 0
+    and ticks.size == @practice.progress.size
+    and every passage, so_far in @practice.progress {
+      ticks[passage] == (so_far.standing is not :learned | :set_aside)
+    }
+}
+
+// Ticks or unticks the selected passage.
+pub fn App.toggle_tick(edit self) {
+  claim self == App { ..old self, screen: @screen }
+
+  if edit @screen is :choosing(ticks) { ticks[@selected_passage] = not ticks[@selected_passage] }
+}
+
+// Clears every tick, or ticks all if there are none.
+pub fn App.toggle_all(edit self) {
+  claim self == App { ..old self, screen: @screen }
+
+  if edit @screen is :choosing(ticks) { ticks = List.filled(ticks.size, not ticks.has(true)) }
 }
 
 // She's about to walk the first passage in the queue from its start, if there's one left.
@@ -188,5 +242,5 @@ pub fn App.change_help(edit self) {
   claim self == App { ..old self, help: @help }
   claim if @screen is :walking(_) { @help.was_shown }
 
-  if @screen is :walking(_) { @help.change_in_walk() }
+  if @screen is :walking(_) { @help.change_in_walk() } else { @help.change_usual() }
 }

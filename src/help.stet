@@ -21,6 +21,8 @@ pub type Help {
 
 pub fn Help.new() -> Help { Help {} }
 
+pub fn Help.change_usual(edit self) { @usual = next(@usual) }
+
 pub fn Help.start_walk(edit self, standing: Standing) {
   claim @is_for_one_walk == (standing is :ready | :learned) and @usual == old @usual
   claim @shown == if @is_for_one_walk { :off_book } else { @usual }

@@ -30,7 +30,7 @@ test "q quits, and the terminal is put back" {
 test "how each passage went is printed at the end" {
   run_as_written()
   Fs.files["scene.txt"] = copy (small_scene + "\npassage Two\x1b\ncue 1 (Dusk)").bytes
-  Stdin.after(1s, "\r\x1b[C")
+  Stdin.after(1s, "\r\r\x1b[C")
   Stdin.after(2s, "q")
   expect main() == 0
   expect Stdout.out.ends_with(
@@ -47,7 +47,7 @@ test "Ctrl-C isn't a success" {
 test "no step is taken once the terminal has shrunk, and she can still quit" {
   run_as_written()
   (key, exit_code) = each(("q", 0), ("\x03", 130))
-  Stdin.after(1s, "\r")
+  Stdin.after(1s, "\r\r")
   Terminal.after(2s, 40, 12)
   Stdin.after(3s, " ")
   Stdin.after(4s, key)

@@ -293,7 +293,16 @@ pub fn Rehearsal.change_help(edit self) {
 pub fn Rehearsal.set_aside(edit self) {
   passage = @passage
   @queue.retain(other => other != passage)
-  @outcomes[passage] = "set aside"
+  if not @outcomes[passage].starts_with("learned") { @outcomes[passage] = "set aside" }
+}
+
+// Which passages are ticked as the list opens.
+pub fn Rehearsal.ticks(self) -> List<Bool> {
+  @outcomes.map(outcome => outcome != "set aside" and not outcome.starts_with("learned"))
+}
+
+pub fn Rehearsal.practise(edit self, ticks: [Bool]) {
+  @queue = List.filled_by(ticks.size, passage => Int(passage)).filter(passage => ticks[passage])
 }
 
 fn Rehearsal.planned_point(self, plan: Plan, role: Int, step: Int) -> Point {

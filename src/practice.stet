@@ -1,25 +1,35 @@
-// Which passage comes next. The scene is walked in order, and then what isn't learned comes around.
+// Which passage comes next. Her choice is walked in order, and what isn't learned comes around.
 import ./progress { Outcome, Progress }
 
 // `queue` has the passages still to walk, with the next one first.
 pub type Practice { pub readonly queue: List<Size>, pub readonly progress: List<Progress> }
   claim every passage in @queue { passage < @progress.size }
-  // No passage drops out of practice until it's learned or set aside, and none is queued twice.
-  claim every passage, so_far in @progress {
-    @queue.count(each => each == passage) == if so_far.standing.is_due { 1 } else { 0 }
-  }
+  // No passage is queued twice.
+  claim every passage in @queue { @queue.count(each => each == passage) == 1 }
 
 pub fn Practice.new(passage_count: Size) -> Practice {
-  claim result.queue.size == passage_count and every i, passage in result.queue { passage == i }
+  claim result.queue.is_empty()
   claim result.progress == List.filled(passage_count, Progress { standing: :unwalked, walks: 0 })
 
-  var practice = Practice { queue: [], progress: [] }
-  for passage in 0..passage_count {
-    practice.queue.push(passage)
-    practice.progress.push(Progress {})
+  Practice { queue: [], progress: List.filled(passage_count, Progress {}) }
+}
+
+// Queues just the passages that are ticked, in order.
+pub fn Practice.start(edit self, ticks: [Bool]) {
+  require ticks.size == @progress.size
+  claim is_just_ticked(@queue, ticks) and self == Practice { ..old self, queue: @queue }
+
+  var queue = List<Size>()
+  for passage, is_ticked in ticks {
+    if is_ticked { queue.push(passage) }
   }
 
-  practice
+  @queue = queue
+}
+
+pub spec fn is_just_ticked(queue: [Size], ticks: [Bool]) -> Bool {
+  (every passage, is_ticked in ticks { queue.has(passage) == is_ticked })
+    and every i in 1..queue.size { queue[i - 1] < queue[i] }
 }
 
 // Counts the walk that's under way, whether or not she goes on to finish it.

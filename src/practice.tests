@@ -1,5 +1,6 @@
 test "the scene is walked in order, and then the troublesome passages until they're clean" {
   var practice = Practice(3), order = List<Size>()
+  practice.start([true, true, true])
   for has_notes in [true, false, true, true, false, false] {
     order.push(practice.queue[0])
     if has_notes { practice.count_first_note() }
@@ -13,6 +14,7 @@ test "the scene is walked in order, and then the troublesome passages until they
 
 test "a passage that's set aside doesn't come around" {
   var practice = Practice(2)
+  practice.start([true, true])
   practice.count_first_note()
   practice.finish_walk(:noted)
   practice.set_aside(0)
@@ -21,6 +23,7 @@ test "a passage that's set aside doesn't come around" {
 
 test "setting aside a learned passage changes nothing" {
   var practice = Practice(2)
+  practice.start([true, true])
   practice.finish_walk(:clean_off_book)
   practice.set_aside(0)
   expect practice.queue == [1] and practice.progress[0].standing is :learned

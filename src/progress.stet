@@ -1,5 +1,6 @@
 // How a passage stands, and what a walk does to that.
 
+// A passage that `is_due` is ticked whenever the list opens.
 pub table Standing | is_due: Bool | starts_off_book: Bool {
   unwalked         | true         | false
   troublesome      | true         | false

@@ -1,12 +1,13 @@
 // What the screen shows, and what each key does.
 import extra/term_ui as ui
 import extra/tui { Key, Run, Style }
-import ./app { App }
+import ./app { App, Screen }
 import ./floor_plan { Look, Picture }
 import ./help
 import ./plan { Plan }
+import ./progress { Progress }
 import ./report { Warning }
-import ./scene { Scene }
+import ./scene { Passage, Scene }
 import ./square { Square, Step }
 import ./staging { Staging }
 import ./traffic
@@ -18,6 +19,9 @@ const min_columns = 50
 const min_rows = 20
 
 const side_width = 26
+
+// The columns that it takes to name all the keys of a walk in one row.
+const all_keys_width = 76
 
 // How many rows of a speech are shown at once.
 const line_rows = 3
@@ -44,8 +48,8 @@ pub fn show(plan: Plan, edit app: App, window: (Size, Size)) {
     ask_for_room()
     keep_scrolled(plan, app)
   } else {
-    show_screen(plan, edit app)
-    show_keys(plan, edit app)
+    show_screen(plan, edit app, window.0)
+    show_keys(plan, edit app, window.0)
   }
 }
 
@@ -53,8 +57,13 @@ pub fn show(plan: Plan, edit app: App, window: (Size, Size)) {
 // no rows. A list scrolls to its selection, so the copy selects what's at the top already.
 fn keep_scrolled(plan: Plan, take unseen: App) {
   unseen.selected_role = ui.visible_items("cast").0
+  unseen.selected_passage = ui.visible_items("choices").0
   unseen.selected_note = ui.visible_items("notes").0
-  ui.column(width: :fixed(min_columns), height: :fixed(0), () => show_screen(plan, edit unseen))
+  ui.column(
+    width: :fixed(min_columns),
+    height: :fixed(0),
+    () => show_screen(plan, edit unseen, min_columns),
+  )
 }
 
 // This takes every key but those that quit, redraw or suspend any program.
@@ -67,33 +76,44 @@ fn ask_for_room() {
   })
 }
 
-fn show_screen(plan: Plan, edit app: App) {
+fn show_screen(plan: Plan, edit app: App, columns: Size) {
   match app.screen {
     :report(warnings) => show_report(plan.scene, warnings)
     :casting => show_casting(plan.scene, edit app)
+    :choosing(ticks) => show_choices(plan.scene, edit app, ticks, columns)
     :walking(walk) => show_walk(plan, app, walk)
     :notes(walk) => show_notes(plan, edit app, walk)
     :finished => show_finished(plan.scene, app)
   }
 }
 
-fn show_keys(plan: Plan, edit app: App) {
+// The keys in `own_keys` have a row to themselves if the window is too narrow for all of them.
+fn show_keys(plan: Plan, edit app: App, columns: Size) {
   handle_keys(plan, edit app)
-  ui.row(gap: 2, () => {
-    if app.screen is :walking(_) {
-      ui.styled_text(
-        [
-          Run { text: "←↑↓→", style: bold },
-          Run { text: " step  ", style: faint },
-          Run { text: "space", style: bold },
-          Run { text: " stand", style: faint },
-        ],
-        wraps: false,
-      )
-    }
+  var runs = List<Run>()
+  for (key, action) in own_keys(app.screen) {
+    runs.append([Run { text: key, style: bold }, Run { text: " {action}  ", style: faint }])
+  }
 
+  is_stacked = columns < all_keys_width and not runs.is_empty()
+  if is_stacked { ui.styled_text(runs, wraps: false) }
+  ui.row(() => {
+    if not is_stacked { ui.styled_text(runs, wraps: false) }
     ui.key_help()
   })
+}
+
+// The keys that are named before those that `ui.key_help` lists.
+fn own_keys(screen: Screen) -> List<(Text, Text)> {
+  match screen {
+    :walking(_) => [("←↑↓→", "step"), ("space", "stand"), ("enter", "hold")]
+    :choosing(ticks) => [
+      ("↑↓", "choose"),
+      ("space", "tick"),
+      ("a", if ticks.has(true) { "clear all" } else { "tick all" }),
+    ]
+    :report(_) | :casting | :notes(_) | :finished => []
+  }
 }
 
 fn handle_keys(plan: Plan, edit app: App) {
@@ -102,15 +122,24 @@ fn handle_keys(plan: Plan, edit app: App) {
       if ui.is_pressed(key_for(step).0) { app.take_step(plan, step) }
     }
 
-    if ui.is_pressed(:enter, help: "hold") { app.go_on(plan) }
+    if ui.is_pressed(:enter) { app.go_on(plan) }
     if app.is_holding and ui.every("hold", hold_pace) { app.keep_holding(plan) }
     if ui.is_pressed(:char('h'), help: change_of_help(app.help.shown)) { app.change_help() }
+  } else if app.screen is :choosing(_) {
+    if ui.is_pressed(:char(' ')) { app.toggle_tick() }
+    if ui.is_pressed(:char('a')) { app.toggle_all() }
+    if ui.is_pressed(:char('h'), help: "help") { app.change_help() }
+    if ui.is_pressed(:enter, help: "practise") { app.go_on(plan) }
   } else if app.screen is not :finished {
     if ui.is_pressed(:enter, help: "go on") { app.go_on(plan) }
   }
 
   if app.screen is :walking(walk) | :notes(walk) and app.practice.queue.has(walk.passage) {
     if ui.is_pressed(:char('x'), help: "set aside") { app.set_aside(plan) }
+  }
+
+  if app.screen is :walking(_) | :notes(_) | :finished {
+    if ui.is_pressed(:char('p'), help: "list") { app.open_list() }
   }
 
   if ui.is_pressed(:char('q'), help: "quit") { ui.quit() }
@@ -120,6 +149,12 @@ table change_of_help(current: help.Level) -> Str {
   :route    => "less help"
   :mark     => "off book"
   :off_book => "help"
+}
+
+table help_name(level: help.Level) -> Str {
+  :route    => "full (your way and your mark)"
+  :mark     => "just your mark"
+  :off_book => "off book"
 }
 
 table key_for(step: Step) -> (Key, Str) {
@@ -152,6 +187,33 @@ fn show_casting(scene: Scene, edit app: App) {
         ui.label(" {scene.cast[role].name}")
       })
     })
+  })
+}
+
+fn show_choices(scene: Scene, edit app: App, ticks: [Bool], columns: Size) {
+  ui.label(scene.title, style: bold)
+  ui.panel("What will you practise?", () => {
+    app.selected_passage = ui.list("choices", ticks.size, app.selected_passage, i => {
+      // The panel's border takes a column on each side.
+      room = columns - 2 - scrollbar_width
+      show_choice(scene.passages[i], app.practice.progress[i], ticks[i], room)
+    })
+  })
+
+  ui.label("Your usual help: {help_name(app.help.usual)}")
+}
+
+// A standing that doesn't fit beside its title goes below it, in one piece.
+fn show_choice(passage: Passage, so_far: Progress, is_ticked: Bool, room: Int) {
+  box = if is_ticked { "[x]" } else { "[ ]" }
+  summary = wording.summary(passage, so_far)
+  fits = tui.display_width("{box} {summary}") <= room
+  ui.row(gap: 1, () => {
+    ui.label(box)
+    ui.text(
+      if fits { summary } else { "{passage.title}:\n{wording.standing(so_far)}" },
+      width: :fill,
+    )
   })
 }
 

@@ -52,7 +52,11 @@ const up = "\x1b[A"
 const down = "\x1b[B"
 const right = "\x1b[C"
 const left = "\x1b[D"
+const page_up = "\x1b[5~"
 const page_down = "\x1b[6~"
+
+// Takes the selected part, and starts on the passages that are ticked.
+const begin = "\r\r"
 
 // Goes down a list, and returns those of `wanted` that come into view, in the order that they do.
 fn Sitting.scroll_through(edit self, wanted: [Text]) -> List<Text> {
@@ -124,7 +128,7 @@ const two_passages = study + """
 
 test "each key is a step, for her and for the others" {
   var sitting = Sitting(two_passages)
-  screen = sitting.press("\r")
+  screen = sitting.press(begin)
   expect screen.contains("Ben: Come in.") and screen.contains("○○  2 steps to the cue")
   expect screen.contains("Go to B2")
   expect sitting.press(right).contains("2  · YOU░T░ · Ben")
@@ -137,7 +141,7 @@ test "each key is a step, for her and for the others" {
 test "she can read on to the end of a long speech, where her cue is" {
   speech = "To be, or not to be, that is the question. ".repeat(7) + "Soft you now!"
   var sitting = Sitting(study + "cue 9 Ben: {speech}")
-  expect sitting.press("\r").contains("Cue 1 of 1 · Page Down for more")
+  expect sitting.press(begin).contains("Cue 1 of 1 · Page Down for more")
   screen = sitting.press(page_down)
   expect screen.contains("now!") and screen.contains("9 steps to the cue")
 }
@@ -145,7 +149,7 @@ test "she can read on to the end of a long speech, where her cue is" {
 test "she's told of more when only the scrollbar's column makes a speech too long" {
   var sitting = Sitting(study + "cue 1 Ben: " + List.filled_by(44, i => "w{i}.").join(" "))
   sitting.resize((78, 24))
-  screen = sitting.press("\r")
+  screen = sitting.press(begin)
   expect not screen.contains("w43.") and screen.contains("Page Down for more")
 }
 
@@ -155,7 +159,7 @@ test "every word of every line can be read, however long" (first: u8, second: u8
   var sitting = Sitting(study + cues)
   sitting.resize((50 + extra % 80, 24))
   for i, words in lines {
-    var seen = "", screen = sitting.press(if i == 0 { "\r" } else { " " })
+    var seen = "", screen = sitting.press(if i == 0 { begin } else { " " })
     expect screen.contains("Page Down for more") == not screen.contains("w{words.size - 1}.")
     while not seen.ends_with(screen) {
       seen.add(screen)
@@ -168,7 +172,7 @@ test "every word of every line can be read, however long" (first: u8, second: u8
 
 test "the steps to the cue are shown beside a long direction" {
   var sitting = Sitting(study + "place the tea table at A3\ncue 24 (Dusk)\nmove Ann to A3")
-  screen = sitting.press("\r")
+  screen = sitting.press(begin)
   expect screen.contains("24 steps to the cue") and screen.contains("Go to the tea table (A3)")
 }
 
@@ -177,7 +181,7 @@ test "she always sees when her cue is, where to go and how" (steps: u8, length: 
   count = Int(steps % 40) + 2
   var sitting = Sitting(study + "place {place} at A3\ncue {count} (Dusk)\nmove Ann to A3")
   sitting.resize((60 + extra % 40, 24))
-  for (key, left_to_go, next) in [("\r", count, "↓"), (down, count - 1, "stand")] {
+  for (key, left_to_go, next) in [(begin, count, "↓"), (down, count - 1, "stand")] {
     screen = sitting.press(key)
     expect screen.contains("{left_to_go.with_noun("step", "steps")} to the cue")
     expect not screen.contains("○") or screen.count("○") == left_to_go
@@ -208,7 +212,7 @@ const dozen: List<Text> = [
 
 test "a legend that's too short for the cast has the speaker, and the numbered figures" {
   var sitting = Sitting(lined_up(dozen) + "cue 2 Lee: Hello")
-  expect legend(sitting.press("\r")) == [
+  expect legend(sitting.press(begin)) == [
     "YOU Ann",
     "Lee Lee speaks",
     "10  Mr Pym",
@@ -244,7 +248,7 @@ test "the legend accounts for any cast, at any height and with any help" (seed: 
   _ = sitting.press(down.repeat(names.find(you) else panic("she's in the cast")))
 
   // She sees it with each kind of help, and then beside her note for walking off the stage.
-  for key in ["\r", "h", "h", up] {
+  for key in [begin, "h", "h", up] {
     screen = sitting.press(key)
     signs = ["your mark", "a way there", "hides the speaker"].filter(sign => screen.contains(sign))
     rows = legend(screen).filter(row => not signs.any(sign => row.ends_with(sign)))
@@ -263,13 +267,13 @@ test "the legend accounts for any cast, at any height and with any help" (seed: 
 
 test "she can take any part" {
   var sitting = Sitting(two_passages)
-  expect sitting.press(down + "\r").contains("You are Ben")
+  expect sitting.press(down + begin).contains("You are Ben")
   expect sitting.press(down + down + " ").contains("A clean walk · 2 of 2 marks met")
 }
 
 test "a missed mark is noted, and its passage comes around again" {
   var sitting = Sitting(two_passages)
-  expect sitting.press("\r" + right + up).contains("✗ Missed your mark, B2.")
+  expect sitting.press(begin + right + up).contains("✗ Missed your mark, B2.")
   notes = sitting.press(down)
   expect notes.contains("This passage will come around again · 1 of 2 marks met")
   expect notes.contains("Cue 1, step 2: Missed your mark, B2.")
@@ -292,6 +296,7 @@ test "any one kind of note brings a passage around, however often she has walked
   set = "|.T.\n|...\n|...\nseat the stalls at C5\n"
   cast = "role Ann at B2\nrole Ben at C1\nrole Cy at A2\n"
   var sitting = Sitting(set + cast + "cue 2 Ben: Well.")
+  _ = sitting.press("\r")
   for _ in 0..12 {
     screen = sitting.press("\r" + keys)
     expect screen.contains("This passage will come around again · {marks_met} of 1 mark met")
@@ -303,7 +308,7 @@ test "any one kind of note brings a passage around, however often she has walked
 
 test "a collision is shown as it happens, and is in the notes" {
   var sitting = Sitting(study + "cue 6 (Dusk)")
-  expect sitting.press("\r" + up).contains("✗ Walked into the wall at A1.")
+  expect sitting.press(begin + up).contains("✗ Walked into the wall at A1.")
   _ = sitting.press(right + up + right + right + right)
   screen = sitting.press(down)
   expect screen.contains(">!<")
@@ -313,7 +318,7 @@ test "a collision is shown as it happens, and is in the notes" {
 
 test "every note is listed, however far she has to scroll" {
   var sitting = Sitting(study + "cue 12 (Dusk)")
-  _ = sitting.press("\r" + up.repeat(12))
+  _ = sitting.press(begin + up.repeat(12))
   expected = List.filled_by(12, i => "Cue 1, step {i + 1}: Walked into the wall at A1.")
   expect sitting.scroll_through(expected) == expected
 }
@@ -323,7 +328,7 @@ fn after_hiding_from(seats: [Text]) -> Sitting {
   var scene: Text = study
   for i, seat in seats { scene.add("seat {seat} at E{5 + i}\n") }
   var sitting = Sitting(scene + "role Cy at D2\ncue 1 Ben: Well.")
-  _ = sitting.press(down + down + "\r" + right)
+  _ = sitting.press(down + down + begin + right)
   sitting
 }
 
@@ -343,7 +348,7 @@ test "every fault of a step can be read, however many it has" (count: u8, extra:
 
 test "the sightlines to a speaker are drawn, and stepping into one is noted" {
   var sitting = Sitting(study + "seat the stalls at E5\ncue 6 Ben: Well.")
-  expect sitting.press("\r" + down).contains("3 YOU ·  ·  ·  ×")
+  expect sitting.press(begin + down).contains("3 YOU ·  ·  ·  ×")
   expect sitting.press(right.repeat(4)).contains("✗ Hid Ben from the stalls.")
 }
 
@@ -356,14 +361,14 @@ fn box_set(second_row: Str) -> Sitting {
 test "she can't hide someone who's behind a slanting wall" {
   var sitting = box_set("#...")
   expect sitting.press("").contains("Which part")
-  expect not sitting.press("\r").replace("×  hides the speaker", "").contains("×")
+  expect not sitting.press(begin).replace("×  hides the speaker", "").contains("×")
   expect sitting.press("  ").contains("A clean walk")
 }
 
 test "she can hide someone who's seen past the corner of one wall" {
   var sitting = box_set(each("....", "T..."))
   expect sitting.press("").contains("Ann hides the speaker from the right aisle, at C3")
-  notes = sitting.press("\r\r  ")
+  notes = sitting.press("\r" + begin + "  ")
   for step in 1..=2 {
     expect notes.contains("step {step}: Hid Bob from the right aisle.")
   }
@@ -373,12 +378,12 @@ test "a slanting wall blocks a sightline that meets it at any angle" {
   set = "|..#..\n|.#...\nseat the box at G3\n"
   var sitting = Sitting(set + "role Ann at D2\nrole Bob at A1\ncue 1 Bob: Hello")
   expect sitting.press("").contains("Which part")
-  expect sitting.press("\r ").contains("A clean walk")
+  expect sitting.press(begin + " ").contains("A clean walk")
 }
 
 test "she can be shown her way, or just her mark, or nothing" {
   var sitting = Sitting(study + "cue 4 Ben: Well.\nmove Ann to C3")
-  with_route = sitting.press("\r")
+  with_route = sitting.press(begin)
   expect with_route.contains("3  ·  • [ ]") and with_route.contains("Go to C3 · next: →")
 
   with_mark = sitting.press("h")
@@ -391,17 +396,17 @@ test "she can be shown her way, or just her mark, or nothing" {
 
 test "the way is found again when she strays, even if it's too late" {
   var sitting = Sitting(study + "cue 3 Ben: Well.\nmove Ann to B2")
-  expect sitting.press("\r" + down).contains("next: ")
+  expect sitting.press(begin + down).contains("next: ")
   expect sitting.press(right).contains("next: ↑")
 
   var late = Sitting(study + "cue 2 Ben: Well.\nmove Ann to C3\nmove Ben to E2\ncue 1 (Dusk)")
-  expect late.press("\r\r   ").contains("Go to C3 · next: →")
+  expect late.press("\r" + begin + "   ").contains("Go to C3 · next: →")
 }
 
 test "after a missed mark she's told to go to it, and to stay only once she's there" {
   cues = "cue 2 Bob: Go\nmove Ann to C1\ncue 3 Bob: Stay"
   var sitting = Sitting("|.....\n|.....\nrole Ann at A1\nrole Bob at E2\n" + cues)
-  expect sitting.press("\r  ").contains("Go to C1")
+  expect sitting.press(begin + "  ").contains("Go to C1")
   expect sitting.press(right + right).contains("Stay at C1")
 }
 
@@ -415,7 +420,7 @@ fn key_shown(screen: Str) -> Text? {
 test "once she's late, she's shown a way around someone, and not through him" {
   cast = "role Ann at A1\nrole Bob at C1\n"
   var sitting = Sitting("|.....\n|.....\n{cast}cue 6 Bob: Well?\nmove Ann to E1")
-  var screen = sitting.press("\r ")
+  var screen = sitting.press(begin + " ")
   expect screen.count("•") == 5 + 1  // one on each square before her mark, and one in the legend
   for _ in 0..5 {
     screen = sitting.press(key_shown(screen) else panic("she's shown no way"))
@@ -428,7 +433,7 @@ test "if no way avoids someone, she's shown the shortest" {
   cues = "cue 9 (They change places.)\nmove Ann to C1\nmove Bob to A1"
   var sitting = Sitting("|...\n|#.#\nrole Ann at A1\nrole Bob at C1\n" + cues)
   expect sitting.press("").contains("Collision: Ann runs into Bob at B1 on step 1.")
-  screen = sitting.press("\r\r")
+  screen = sitting.press("\r" + begin)
   expect screen.contains("1 YOU • Bob") and screen.contains("next: →") and screen.count("•") == 2
 }
 
@@ -436,7 +441,7 @@ const sample_scene: Str = embed "../scenes/the-will.txt"
 
 test "whichever part she takes, pressing the keys that she's shown earns no notes" {
   var sitting = Sitting(sample_scene)
-  var screen = sitting.press(down.repeat(each(0..3)) + "\r")
+  var screen = sitting.press(down.repeat(each(0..3)) + begin)
   var by_heart = ""
   for _ in 0..3 {
     while key_shown(screen) is some(key) {
@@ -455,13 +460,13 @@ test "whichever part she takes, pressing the keys that she's shown earns no note
 test "she's shown when to wait, and then when to go" {
   doorway = "|#.##\n|....\nrole Ann at B1\nrole Ben at D2\n"
   var sitting = Sitting(doorway + "cue 3 (Dusk)\nmove Ann to B2\nmove Ben to A2")
-  expect sitting.press("\r ").contains("next: stand")
+  expect sitting.press(begin + " ").contains("next: stand")
   expect sitting.press(" ").contains("next: ↓")
 }
 
 test "Enter holds her position as far as the cue, and no farther" {
   var sitting = Sitting(study + "cue 3 (Dawn)\ncue 5 (Noon)")
-  _ = sitting.press("\r\r")
+  _ = sitting.press(begin + "\r")
   expect sitting.wait(1).contains("2 steps to the cue")
   screen = sitting.wait(9)
   expect screen.contains("✓ On your mark.") and screen.contains("5 steps to the cue")
@@ -469,7 +474,7 @@ test "Enter holds her position as far as the cue, and no farther" {
 
 test "a hold lasts to the end of a long line" {
   var sitting = Sitting(study + "cue 45 (Dawn)\ncue 5 (Noon)")
-  _ = sitting.press("\r\r")
+  _ = sitting.press(begin + "\r")
   expect sitting.wait(44).contains(" 1 step to the cue")
   screen = sitting.wait(9)
   expect screen.contains("✓ On your mark.") and screen.contains("○○○○○  5 steps to the cue")
@@ -477,7 +482,7 @@ test "a hold lasts to the end of a long line" {
 
 test "a step of her own ends a hold" {
   var sitting = Sitting(study + "cue 9 (Dawn)")
-  _ = sitting.press("\r\r")
+  _ = sitting.press(begin + "\r")
   _ = sitting.wait(2)
   _ = sitting.press(down)
   expect sitting.wait(9).contains("6 steps to the cue")
@@ -485,7 +490,7 @@ test "a step of her own ends a hold" {
 
 test "choosing a note shows its moment" {
   var sitting = Sitting(two_passages)
-  first = sitting.press("\r" + down + " " + right)
+  first = sitting.press(begin + down + " " + right)
   expect first.contains("Ben: Come in.") and first.contains("3 YOU ·  ·  · Ben")
   second = sitting.press(down)
   expect second.contains("Ann: Thank you.") and second.contains("3  · YOU ·  · Ben")
@@ -493,19 +498,20 @@ test "choosing a note shows its moment" {
 
 test "a passage can be set aside as she walks it, or from its notes" {
   var sitting = Sitting(two_passages)
-  ending = sitting.press("\rx x")
+  ending = sitting.press(begin + "x x")
   expect ending.contains("Arrival: set aside") and ending.contains("Parting: set aside")
 }
 
 test "a passage that she has just learned can't be set aside" {
   var sitting = Sitting(two_passages)
-  clean = sitting.press("\r" + right + "  \rx" + right + "  ")
+  clean = sitting.press(begin + right + "  \rx" + right + "  ")
   expect clean.contains("A clean walk") and not clean.contains("set aside")
   expect sitting.press("x") == clean
 }
 
 test "a clean walk with help comes around, and then starts off book" {
   var sitting = Sitting(tea)
+  _ = sitting.press("\r")
   for keys in [right + right, down] {
     notes = sitting.press("\r" + keys)
     expect notes.contains("Now try it off book") and notes.contains("2 passages to go")
@@ -521,7 +527,7 @@ test "a clean walk with help comes around, and then starts off book" {
 
 test "a walk isn't off book if she has had help, even before her first step" {
   var sitting = Sitting(tea)
-  expect sitting.press("\rhh" + right + right + "\r").contains("Off book")
+  expect sitting.press(begin + "hh" + right + right + "\r").contains("Off book")
   expect sitting.press("hhh").contains("Off book")
   _ = sitting.press(down)
   expect sitting.summary()
@@ -530,7 +536,7 @@ test "a walk isn't off book if she has had help, even before her first step" {
 
 test "help in a passage that was ready lasts for that walk only, even after a note" {
   var sitting = Sitting(study + "cue 2 (Dawn)")
-  expect sitting.press("\r  \r").contains("Off book")
+  expect sitting.press(begin + "  \r").contains("Off book")
   with_mark = sitting.press(each("hh" + up, up + "hh"))
   expect with_mark.contains("Stay at A2") and not with_mark.contains("next:")
   expect sitting.press(" \r").contains("next: stand")
@@ -538,11 +544,105 @@ test "help in a passage that was ready lasts for that walk only, even after a no
 
 test "a walk counts from its first note, and only once" {
   var sitting = Sitting(study + "cue 4 (Dawn)")
-  _ = sitting.press("\r ")
+  _ = sitting.press(begin + " ")
   expect sitting.summary() == ["Opening: not walked yet"]
   for _ in 0..3 {
     expect not sitting.press(up).contains("Opening, again")
     expect sitting.summary() == ["Opening: needs more practice, after 1 walk"]
+  }
+}
+
+// The rows of the list that begin with a tick or an empty box.
+fn checklist(screen: Str) -> List<Text> {
+  screen.lines()
+    .filter(line => line.starts_with("│["))
+    .map(line => copy line.replace("│", "").trim())
+}
+
+test "she practises just the passages that she ticks" {
+  var sitting = Sitting(tea)
+  expect checklist(sitting.press("\r")) == ["[x] One: not walked yet", "[x] Two: not walked yet"]
+  expect checklist(sitting.press("a" + down + " "))
+    == ["[ ] One: not walked yet", "[x] Two: not walked yet"]
+  screen = sitting.press("\r")
+  expect screen.contains("1  ·  · YOU") and screen.contains("1 passage to go")
+  ending = sitting.press("x")
+  expect ending.contains("One: not walked yet") and ending.contains("Two: set aside")
+  expect checklist(sitting.press("p")) == ["[x] One: not walked yet", "[ ] Two: set aside"]
+  expect checklist(sitting.press(" ")) == ["[ ] One: not walked yet", "[ ] Two: set aside"]
+}
+
+test "a clears every tick or else ticks all, and Enter needs a tick" {
+  var sitting = Sitting(tea)
+  cleared = sitting.press("\r a")
+  expect cleared.count("[ ]") == 2 and sitting.press("\r") == cleared
+  expect sitting.press("a").count("[x]") == 2
+}
+
+test "the list shows her usual help, and h changes it" {
+  var sitting = Sitting(tea)
+  for (key, level) in [("\r", "full"), ("h", "just your mark"), ("h", "off book")] {
+    expect sitting.press(key).contains("Your usual help: {level}")
+  }
+
+  expect sitting.press("\r" + right + right + "\rhp").contains("Your usual help: full")
+  expect sitting.summary() == ["One: learned in 1 walk", "Two: not walked yet"]
+}
+
+test "a learned passage that she leaves or sets aside stays learned, unless she had a note" {
+  (keys, listed) = each(
+    (right + "p", "[ ] One: learned in 1 walk"),
+    (right + "xp", "[ ] One: learned in 1 walk"),
+    (up + "p", "[x] One: needs more practice, after 2 walks"),
+    (up + "xp", "[ ] One: set aside"),
+    ("h" + right + right + "p", "[x] One: ready to try off book, after 2 walks"),
+  )
+  var sitting = Sitting(tea)
+  _ = sitting.press("\rhh\r" + right + right + "p \r")
+  expect checklist(sitting.press(keys)) == [listed, "[x] Two: not walked yet"]
+}
+
+test "going back to the list ends a hold" {
+  var sitting = Sitting(study + "cue 9 (Dawn)")
+  _ = sitting.press(begin + "\rp\r")
+  expect sitting.wait(3).contains("9 steps to the cue")
+}
+
+test "every title and standing in a long list can be read at 50 by 20" (length: u8) {
+  titles = List.filled_by(40, i => "far ".repeat((Int(length) + i) % 20) + "part_{i}")
+  var sitting = Sitting(study + titles.map(title => "passage {title}\ncue 1 (Dusk)\n").join(""))
+  sitting.resize((50, 20))
+  first = sitting.press(begin + " \r".repeat(40) + "p")
+  var screen = first
+  for i in 0..40 {
+    below = screen.cut_text("part_{i}:").1 else ""
+    expect below.cut('[').0.contains("ready to try off book, after 1 walk")
+    screen = sitting.press(down)
+  }
+
+  for _ in 0..40 { screen = sitting.press(page_up) }
+  expect screen == first
+}
+
+test "the page keys reach a late passage" {
+  var sitting =
+    Sitting(study + List.filled_by(80, i => "passage P{i + 1}\ncue 1 (Dusk)\n").join(""))
+  _ = sitting.press("\ra")
+  screen = sitting.press(page_down.repeat(5) + " \r")
+  expect screen.contains(" P80 ") and screen.contains("1 passage to go")
+}
+
+test "every key is named in full, at any width" {
+  var sitting = Sitting(tea)
+  sitting.resize((each(50..=80), 20))
+  list = sitting.press("\r")
+  for phrase in ["space tick", "a clear all", "h help", "enter practise", "q quit", "your mark)"] {
+    expect list.contains(phrase)
+  }
+
+  walking = sitting.press("\r")
+  for phrase in ["space stand", "enter hold", "h less help", "x set aside", "p list", "q quit"] {
+    expect walking.contains(phrase)
   }
 }
 
@@ -553,10 +653,10 @@ fn words_on(screen: Str) -> Text { screen.words().list().join(" ") }
 
 test "a window that's too small asks for a larger one, and her keys do nothing there" {
   var sitting = Sitting(sample_scene)
-  _ = sitting.press("\r" + right)
+  _ = sitting.press(begin + right)
   for size in [(49, 24), (80, 19), (40, 12), (12, 8)] {
     sitting.resize(size)
-    for key in ["", up, down, left, right, " ", "\r", "h", "x"] {
+    for key in ["", up, down, left, right, " ", "\r", "h", "x", "p"] {
       expect words_on(sitting.press(key)) == "{request} q quits"
     }
   }
@@ -578,7 +678,7 @@ test "q quits from a window that's too small" {
 
 test "a hold waits while the window is too small" {
   var sitting = Sitting(study + "cue 9 (Dawn)")
-  _ = sitting.press("\r\r")
+  _ = sitting.press(begin + "\r")
   expect sitting.wait(2).contains("7 steps to the cue")
 
   // Its next step falls due just as the window shrinks.
@@ -605,7 +705,7 @@ fn long_winded() -> Text {
 test "whatever she does in a small window, she's then just where she was" (seed: u64) {
   set_time_limit(120s)
   var rng = random.new(seed), steady = Sitting(long_winded()), shrunk = Sitting(long_winded())
-  keys = [up, up, down, down, page_down, left, right, " ", "\r", "\r", "x", "h", "\t"]
+  keys = [up, up, down, down, page_down, left, right, " ", "\r", "\r", "x", "h", "p", "a", "\t"]
   large = (50 + rng.below(3) * rng.below(20), 20 + rng.below(3) * rng.below(5))
   steady.resize(large)
   shrunk.resize(large)
@@ -630,7 +730,7 @@ test "whatever she does in a small window, she's then just where she was" (seed:
 }
 
 test "no run of keys breaks the screen, at any size" (choices: List<u8>, columns: u8, rows: u8) {
-  keys = [up, down, left, right, " ", " ", "\r", "\r", "x", "h", "\t"]
+  keys = [up, down, left, right, " ", " ", "\r", "\r", "x", "h", "p", "a", "\t"]
   var sitting = Sitting(two_passages)
   least = each((0, 0), (min_columns, min_rows))
   sitting.resize((least.0 + columns % 100, least.1 + rows % 30))
@@ -669,6 +769,22 @@ fn hide_way(edit rehearsal: Rehearsal) -> Text {
   "h"
 }
 
+// Goes back to the list, and changes some ticks, leaving one at least.
+fn choose_again(edit sitting: Sitting, edit rehearsal: Rehearsal, edit rng: random.Rng) {
+  var ticks = rehearsal.ticks()
+  rows = checklist(sitting.press("p"))
+  expect rows.map(row => row.starts_with("[x]")) == ticks
+  expect rows.map(row => copy row[4..]) == rehearsal.summary()
+  kept = rng.below(ticks.size)
+  for i in 0..ticks.size {
+    is_wanted = i == kept or rng.below(2) == 0
+    _ = sitting.press(if is_wanted == ticks[i] { down } else { " " + down })
+    ticks[i] = is_wanted
+  }
+
+  rehearsal.practise(ticks)
+}
+
 test "every screen of a random rehearsal agrees with a plain model" (seed: u64) {
   set_time_limit(120s)
   var rng = random.new(seed)
@@ -679,7 +795,7 @@ test "every screen of a random rehearsal agrees with a plain model" (seed: u64) 
   if not script.long_moves.is_empty() { expect sitting.press("").contains("Before you start") }
   if sitting.app.screen is :report(_) { _ = sitting.press("\r") }
 
-  var key = down.repeat(role) + "\r"
+  var key = down.repeat(role) + begin
   while not rehearsal.is_finished() {
     rehearsal.start_walk()
     expect_as_modeled(sitting.press(key + hide_way(edit rehearsal)), rehearsal)
@@ -707,6 +823,12 @@ test "every screen of a random rehearsal agrees with a plain model" (seed: u64) 
       for i, rows in rehearsal.drawn_at_notes() {
         expect_stage(sitting.press(if i == 0 { "" } else { down }), rows)
       }
+    }
+
+    if rng.below(8) == 0 {
+      choose_again(edit sitting, edit rehearsal, edit rng)
+      key = "\r"
+      continue
     }
 
     key = if rehearsal.is_walking() or (rehearsal.will_come_around() and rng.below(4) == 0) {

@@ -39,15 +39,15 @@ fn fault(scene: Scene, staging: Staging, role: Size, what: Fault) -> Text {
   }
 }
 
-pub fn summary(passage: Passage, so_far: Progress) -> Text {
+pub fn summary(passage: Passage, so_far: Progress) -> Text { "{passage.title}: {standing(so_far)}" }
+
+pub fn standing(so_far: Progress) -> Text {
   walks = so_far.walks.with_noun("walk", "walks")
-  outcome = match so_far.standing {
+  match so_far.standing {
     :unwalked => "not walked yet"
     :troublesome => "needs more practice, after {walks}"
     :ready => "ready to try off book, after {walks}"
     :learned => "learned in {walks}"
     :set_aside => "set aside"
   }
-
-  "{passage.title}: {outcome}"
 }

@@ -37,6 +37,6 @@ terminal.wait_for("director")
 print(f"reported in {time.monotonic() - start:.1f} s")
 
 start = time.monotonic()
-terminal.type("\r\r" + "\x1b[C \x1b[D " * 200)
+terminal.type("\r\r\r" + "\x1b[C \x1b[D " * 200)
 assert "Part0: needs more practice" in terminal.quit()
 print(f"800 keys in {time.monotonic() - start:.1f} s")

@@ -6,7 +6,7 @@ RIGHT = "\x1b[C"
 
 terminal = Terminal("title Study\n|...\nrole Ann at A1\ncue 1 (Dawn)\nmove Ann to B1")
 terminal.wait_for("Study")
-terminal.type("\r ")
+terminal.type("\r\r ")
 terminal.wait_for("Missed")
 terminal.type("\r" + RIGHT)
 terminal.wait_for("Now try it off book")
