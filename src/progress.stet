@@ -6,6 +6,7 @@ pub table Standing | is_due: Bool | starts_off_book: Bool {
   troublesome      | true         | false
   ready            | true         | true
   learned          | false        | true
+  changed          | true         | false
   set_aside        | false        | false
 }
 

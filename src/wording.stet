@@ -49,5 +49,6 @@ pub fn standing(so_far: Progress) -> Text {
     :ready => "ready to try off book, after {walks}"
     :learned => "learned in {walks}"
     :set_aside => "set aside"
+    :changed => "changed by the director"
   }
 }

@@ -1,0 +1,38 @@
+// What's remembered of one scene, for every part and passage that she has ever worked on.
+import ./piece { Moves, Piece, PieceId }
+import ./progress { Outcome, Progress }
+
+// `moves` are hers as they were when she last walked the passage or set it aside.
+pub data Entry { moves: Moves, progress: Progress }
+
+pub type Record { pub readonly entries: Map<PieceId, Entry> = Map() }
+
+pub fn Record.new() -> Record { Record {} }
+
+// Looking changes nothing, so the old standing returns if the director puts a passage back.
+pub fn Record.progress(self, piece: Piece) -> Progress {
+  // She's never told that she has learned moves other than those that she walked.
+  claim if result.standing is :learned {
+    @entries.get(piece.id) == Entry { moves: piece.moves, progress: result }
+  }
+
+  entry = @entries.get(piece.id) else return Progress {}
+  if entry.moves == piece.moves { entry.progress } else { Progress { standing: :changed } }
+}
+
+pub fn Record.add(edit self, piece: Piece, outcome: Outcome) {
+  claim @progress(piece) == (old self).progress(piece).after(outcome)
+
+  // With any other moves, the passage now counts as changed, and its count starts again.
+  claim every other: Piece {
+    if other.id == piece.id and other.moves != piece.moves {
+      @progress(other) == Progress { standing: :changed, walks: 0 }
+    }
+  }
+
+  // Nothing changes for another passage or part, whether or not it's in today's file.
+  claim every id: PieceId { id == piece.id or @entries.get(id) == (old @entries).get(id) }
+
+  progress = @progress(piece).after(outcome)
+  @entries[piece.id] = Entry { moves: piece.moves, progress }
+}
