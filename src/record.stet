@@ -1,4 +1,5 @@
 // What's remembered of one scene, for every part and passage that she has ever worked on.
+import bytes { Bytes }
 import ./piece { Moves, Piece, PieceId }
 import ./progress { Outcome, Progress }
 
@@ -6,6 +7,8 @@ import ./progress { Outcome, Progress }
 pub data Entry { moves: Moves, progress: Progress }
 
 pub type Record { pub readonly entries: Map<PieceId, Entry> = Map() }
+
+pub Record is Bytes { is_saved = true }
 
 pub fn Record.new() -> Record { Record {} }
 

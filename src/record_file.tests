@@ -1,0 +1,57 @@
+import system { FakeDisk }
+import ./piece { pieces }
+import ./samples { tea }
+import ./scene_file
+
+with Fs, Disk, FileInfo, FileControl = FakeDisk.new()
+
+fn sample() -> Record {
+  var record = Record()
+  for each in pieces(scene_file.read(tea), 0) { record.add(each, :clean_with_help) }
+  record
+}
+
+test "a record that's cut short, added to or changed in any bit is damaged" {
+  whole = encode(sample())
+  expect decode(whole) == sample()
+  expect decode(whole + [0]) fails Damaged {}
+  for at in 0..whole.size {
+    expect decode(whole[..at]) fails Damaged {}
+    for bit in 0..8 {
+      var changed = copy whole
+      changed[at] ^= u8(1 << bit)
+      expect decode(changed) fails Damaged {}
+    }
+  }
+}
+
+test "a scene has a file of its own in the folder, whatever it's called" {
+  run_as_written()
+  long = "Très ".repeat(200)
+  names: List<Text> = ["Tea", "a/b", "a_b", "..", "../up", "茶", "🎭", " ", long + "1", long + "2"]
+  for name in names {
+    file = RecordFile("records", name)
+    expect file.read() is none
+    _ = file.update(sample(), _ => {})
+    expect RecordFile("records", unicode.upper(name)).read() == sample()
+  }
+
+  expect io.list_names("records").size == names.size and Fs.files.size == names.size
+}
+
+test "a damaged record isn't saved over" {
+  run_as_written()
+  file = RecordFile("records", "Tea")
+  file.make_folder()
+  io.save(file.path, "oops")
+  expect file.update(sample(), _ => {}) fails Damaged {}
+  expect io.read_text(file.path) == "oops"
+}
+
+test "a home folder that's missing isn't created" {
+  run_as_written()
+  file = RecordFile("home/records", "Tea")
+  expect file.read() is none
+  expect file.update(sample(), _ => {}) fails io.Error { reason: :missing, .. }
+  expect not io.exists("home")
+}
