@@ -98,6 +98,17 @@ pub fn App.open_list(edit self) {
   @screen = :choosing(@practice.progress.map(so_far => so_far.standing.is_due))
 }
 
+// Takes the standings from the scene's record, which has other sittings' work too. A list that's on
+// the screen is opened afresh.
+pub fn App.catch_up(edit self, take saved: List<Progress>) {
+  require saved.size == @practice.progress.size
+  claim @practice.progress == saved and @practice.changes == old @practice.changes
+  claim if old @screen is :choosing(_) { @is_at_new_list() } else { @screen == old @screen }
+
+  @practice.catch_up(saved)
+  if @screen is :choosing(_) { @open_list() }
+}
+
 // The first passage is selected, and those that are neither learned nor set aside are ticked.
 spec fn App.is_at_new_list(self) -> Bool {
   @screen is :choosing(ticks)
@@ -189,7 +200,7 @@ pub fn App.take_step(edit self, plan: Plan, step: Step) {
       earned: Outcome = if @help.was_shown { :clean_with_help } else { :clean_off_book }
       @practice.follows(old @practice, before.passage, earned)
     } else {
-      @practice.progress == old @practice.progress
+      @practice.progress == old @practice.progress and @practice.changes == old @practice.changes
     }
   }
 

@@ -11,8 +11,8 @@ fn disk_with_scene() -> FakeDisk {
   disk
 }
 
-with Env = FakeEnv { vars: Map(), arguments: ["scene.txt"] },
-  Fs, Disk = disk_with_scene(),
+with Env = FakeEnv { vars: Map.of_pairs([("HOME", "/here")]), arguments: ["scene.txt"] },
+  Fs, Disk, FileInfo, FileControl = disk_with_scene(),
   Log = FakeLog.new(),
   Signals = FakeSignals.new(),
   Stdin = FakeStdin { input: [], stays_open: true },

@@ -1,8 +1,13 @@
 // Which passage comes next. Her choice is walked in order, and what isn't learned comes around.
-import ./progress { Outcome, Progress }
+import ./progress { Change, Outcome, Progress }
 
-// `queue` has the passages still to walk, with the next one first.
-pub type Practice { pub readonly queue: List<Size>, pub readonly progress: List<Progress> }
+// `queue` has the passages still to walk, with the next one first. `changes` has all that this
+// sitting has done to `progress`, in order.
+pub type Practice {
+  pub readonly queue: List<Size>,
+  pub readonly progress: List<Progress>,
+  pub readonly changes: List<Change> = [],
+}
   claim every passage in @queue { passage < @progress.size }
   // No passage is queued twice.
   claim every passage in @queue { @queue.count(each => each == passage) == 1 }
@@ -12,6 +17,13 @@ pub fn Practice.new(passage_count: Size) -> Practice {
   claim result.progress == List.filled(passage_count, Progress { standing: :unwalked, walks: 0 })
 
   Practice { queue: [], progress: List.filled(passage_count, Progress {}) }
+}
+
+pub fn Practice.catch_up(edit self, take saved: List<Progress>) {
+  require saved.size == @progress.size
+  claim self == Practice { ..old self, progress: saved }
+
+  @progress = saved
 }
 
 // Queues just the passages that are ticked, in order.
@@ -46,7 +58,7 @@ pub fn Practice.finish_walk(edit self, outcome: Outcome) {
   spec walked = old @queue[0]
   claim @queue == old @queue[1..] + if outcome is :noted | :clean_with_help { [walked] } else { [] }
   claim if outcome is :noted {
-    @progress == old @progress
+    @progress == old @progress and @changes == old @changes
   } else {
     @follows(old self, walked, outcome)
   }
@@ -68,10 +80,12 @@ pub fn Practice.set_aside(edit self, passage: Size) {
 
 inline fn Practice.record(edit self, passage: Size, outcome: Outcome) {
   @progress[passage] = @progress[passage].after(outcome)
+  @changes.push(Change { passage, outcome })
 }
 
 // This passage has had this outcome since `before`, and no other passage has had any.
 pub spec fn Practice.follows(self, before: Practice, passage: Size, outcome: Outcome) -> Bool {
   so_far = before.progress.get(passage) else return false
   @progress == before.progress.with_item_at(passage, so_far.after(outcome))
+    and @changes == before.changes + [Change { passage, outcome }]
 }

@@ -16,6 +16,8 @@ pub data Progress { standing: Standing = :unwalked, walks: Size = 0 }
 // What came of her turn at a passage.
 pub type Outcome = noted | clean_with_help | clean_off_book | set_aside
 
+pub data Change { passage: Size, outcome: Outcome }
+
 pub fn Progress.after(self, outcome: Outcome) -> Progress {
   // Only a clean walk off book earns "learned", and any other walk loses it.
   claim (result.standing is :learned)

@@ -20,7 +20,7 @@ const owner_only = 0o700
 
 pub type RecordFile { folder: Path, pub readonly path: Path }
 
-pub data Damaged {}
+pub data Damaged { path: Text }
 
 // The name begins with a hint for someone who wants to start afresh, and a hash tells scenes apart.
 pub fn RecordFile.new(take folder: Path, scene_name: Str) -> RecordFile {
@@ -41,17 +41,20 @@ fn encode(record: Record) -> List<u8> {
   concat([crc.crc32(0, body).be_bytes(), body])
 }
 
-fn decode(contents: [u8]) -> Record {
-  checksum = contents.be32(0) else fail Damaged {}
+fn decode(contents: [u8]) -> Record? {
+  checksum = try contents.be32(0)
   body = contents[checksum_size..]
-  if crc.crc32(0, body) != checksum { fail Damaged {} }
-  bytes.try_decode<Record>(body) else fail Damaged {}
+  if crc.crc32(0, body) == checksum { bytes.try_decode<Record>(body) } else { none }
+}
+
+fn RecordFile.record_in(self, contents: [u8]) -> Record {
+  decode(contents) else fail Damaged { path: @path.display() }
 }
 
 // Returns none if the scene has no record.
 pub fn RecordFile.read(self) -> Record? {
   contents = io.read(@path) catch io.Error { reason: :missing | :not_folder, .. } { return none }
-  decode(contents)
+  @record_in(contents)
 }
 
 // This fails if she has no home folder, where `io.make_folders` would create one.
@@ -69,7 +72,7 @@ pub fn RecordFile.update(
   @make_folder()
   var record = Record()
   io.update(@path, wait: patience, contents => {
-    record = if contents is some(saved) { decode(saved) } else { last_seen }
+    record = if contents is some(saved) { @record_in(saved) } else { last_seen }
     change(edit record)
     encode(record)
   })

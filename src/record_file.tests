@@ -14,13 +14,13 @@ fn sample() -> Record {
 test "a record that's cut short, added to or changed in any bit is damaged" {
   whole = encode(sample())
   expect decode(whole) == sample()
-  expect decode(whole + [0]) fails Damaged {}
+  expect decode(whole + [0]) is none
   for at in 0..whole.size {
-    expect decode(whole[..at]) fails Damaged {}
+    expect decode(whole[..at]) is none
     for bit in 0..8 {
       var changed = copy whole
       changed[at] ^= u8(1 << bit)
-      expect decode(changed) fails Damaged {}
+      expect decode(changed) is none
     }
   }
 }
@@ -44,7 +44,7 @@ test "a damaged record isn't saved over" {
   file = RecordFile("records", "Tea")
   file.make_folder()
   io.save(file.path, "oops")
-  expect file.update(sample(), _ => {}) fails Damaged {}
+  expect file.update(sample(), _ => {}) fails Damaged { .. }
   expect io.read_text(file.path) == "oops"
 }
 

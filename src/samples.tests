@@ -36,3 +36,10 @@ table step_for(symbol: Char) -> Step {
   'v'  => :down
   else => :stay
 }
+
+// The rows of the list that begin with a tick or an empty box.
+pub fn checklist(screen: Str) -> List<Text> {
+  screen.lines()
+    .filter(line => line.starts_with("│["))
+    .map(line => copy line.replace("│", "").trim())
+}

@@ -18,12 +18,20 @@ pub data Cue { line_number: Int, speaker: Size?, words: Text, steps: Steps, mark
 pub data Passage { title: Text, cues: List<Cue> }
 
 pub data Scene {
-  title: Text = "Untitled scene",
+  title: Text? = none,
   stage: Stage = Stage.new(),
   seats: List<Spot> = [],
   places: List<Spot> = [],
   cast: List<Role> = [],
   passages: List<Passage> = [],
+}
+
+pub fn Scene.heading(self) -> Text { @title else "Untitled scene" }
+
+// What the scene in the file at `path` is known by, from one sitting to the next.
+pub fn Scene.name(self, path: Str) -> Text {
+  if @title is some(title) and not title.is_empty() { return title }
+  path.cut_last('/').1 else path
 }
 
 // Returns "door (C1)" for a square that has a name, and "C1" for any other.

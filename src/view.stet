@@ -43,12 +43,13 @@ const bad = Style { color: :red }
 // This runs again after every key or timer, so change the state only inside a handler.
 // `window` is the terminal's columns and rows. `ui.with_size` learns of a new size only after the
 // timers have run, by when a hold could have taken a step.
-pub fn show(plan: Plan, edit app: App, window: (Size, Size)) {
+pub fn show(plan: Plan, edit app: App, window: (Size, Size), is_saving: Bool) {
   if window.0 < min_columns or window.1 < min_rows {
     ask_for_room()
     keep_scrolled(plan, app)
   } else {
     show_screen(plan, edit app, window.0)
+    if not is_saving { ui.label(wording.not_saving, style: bad) }
     show_keys(plan, edit app, window.0)
   }
 }
@@ -166,7 +167,7 @@ table key_for(step: Step) -> (Key, Str) {
 }
 
 fn show_report(scene: Scene, warnings: [Warning]) {
-  ui.label(scene.title, style: bold)
+  ui.label(scene.heading(), style: bold)
   title =
     "Before you start: {warnings.size.with_noun("thing", "things")} to take up with the director"
   ui.panel(title, padding: (1, 0), () => {
@@ -178,7 +179,7 @@ fn show_report(scene: Scene, warnings: [Warning]) {
 }
 
 fn show_casting(scene: Scene, edit app: App) {
-  ui.label(scene.title, style: bold)
+  ui.label(scene.heading(), style: bold)
   ui.row(height: :fill, () => {
     figures = scene.cast.map(role => role.start)
     show_stage(scene, "The opening positions", Picture { figures, you: app.selected_role })
@@ -191,7 +192,7 @@ fn show_casting(scene: Scene, edit app: App) {
 }
 
 fn show_choices(scene: Scene, edit app: App, ticks: [Bool], columns: Size) {
-  ui.label(scene.title, style: bold)
+  ui.label(scene.heading(), style: bold)
   ui.panel("What will you practise?", () => {
     app.selected_passage = ui.list("choices", ticks.size, app.selected_passage, i => {
       // The panel's border takes a column on each side.
@@ -227,7 +228,7 @@ fn show_heading(plan: Plan, app: App, walk: Walk) {
   role = plan.scene.cast[walk.role].name
   to_go = app.practice.queue.size.with_noun("passage", "passages")
   ui.row(gap: 2, () => {
-    ui.label(plan.scene.title, style: bold, width: :fill)
+    ui.label(plan.scene.heading(), style: bold, width: :fill)
     ui.label("You are {role} · {to_go} to go", style: faint)
   })
 }
@@ -386,7 +387,7 @@ fn show_notes(plan: Plan, edit app: App, walk: Walk) {
 }
 
 fn show_finished(scene: Scene, app: App) {
-  ui.label(scene.title, style: bold)
+  ui.label(scene.heading(), style: bold)
   ui.panel("That's the end of practice", padding: (1, 0), () => {
     ui.scroll_list("passages", scene.passages.size, i => {
       progress = app.practice.progress[i]

@@ -1,7 +1,7 @@
 // A Session runs the view with no terminal.
 import random
 import ./model { Rehearsal, Script }
-import ./samples { planned, tea }
+import ./samples { checklist, planned, tea }
 
 const study = """
   title Study
@@ -30,7 +30,9 @@ fn Sitting.resize(edit self, window: (Size, Size)) {
 fn Sitting.press(edit self, keys: Str) -> Text {
   @session.send_keys(keys)
   @session
-    .render((edit provider) => with ui.View = edit provider { show(@plan, edit @app, @window) })
+    .render((edit provider) => with ui.View = edit provider {
+      show(@plan, edit @app, @window, is_saving: true)
+    })
     .text()
 }
 
@@ -550,13 +552,6 @@ test "a walk counts from its first note, and only once" {
     expect not sitting.press(up).contains("Opening, again")
     expect sitting.summary() == ["Opening: needs more practice, after 1 walk"]
   }
-}
-
-// The rows of the list that begin with a tick or an empty box.
-fn checklist(screen: Str) -> List<Text> {
-  screen.lines()
-    .filter(line => line.starts_with("│["))
-    .map(line => copy line.replace("│", "").trim())
 }
 
 test "she practises just the passages that she ticks" {

@@ -6,6 +6,8 @@ import ./scene { Cue, Passage, Scene }
 import ./staging { Staging }
 import ./walk { Note, Walk }
 
+pub const not_saving = "Progress isn't being saved"
+
 pub fn script_line(scene: Scene, cue: Cue) -> Text {
   if cue.speaker is some(role) { "{scene.cast[role].name}: {cue.words}" } else { cue.words }
 }

@@ -5,9 +5,13 @@ import pty
 import select
 import struct
 import subprocess
+import tempfile
 import termios
 
 PATIENCE_SECONDS = 60
+
+# Each script starts with an empty home folder of its own.
+HOME = tempfile.TemporaryDirectory()
 
 
 class Terminal:
@@ -17,7 +21,8 @@ class Terminal:
         self.keyboard, screen = pty.openpty()
         fcntl.ioctl(screen, termios.TIOCSWINSZ, struct.pack("4H", 24, 80, 0, 0))
         command = [os.environ["PROGRAM"], "scene.txt"]
-        self.program = subprocess.Popen(command, stdin=screen, stdout=screen)
+        environment = {**os.environ, "HOME": HOME.name}
+        self.program = subprocess.Popen(command, stdin=screen, stdout=screen, env=environment)
         os.close(screen)
         self.output = b""
 
