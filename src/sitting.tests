@@ -28,11 +28,11 @@ fn press(program: HostProcess, keys: Str) -> Text {
   pane.frame(0).text()
 }
 
-// Opens a scene, takes the first part, and types these keys at the list.
-fn sit(keys: Str = "", file: Str = "tea.txt") -> HostProcess {
+// Opens a scene, takes a part, and types these keys at the list.
+fn sit(keys: Str = "", file: Str = "tea.txt", role: Size = 0) -> HostProcess {
   program = start_command(file, has_terminal: true)
   wait(100ms)
-  _ = press(program, "\r" + keys)
+  _ = press(program, down.repeat(role) + "\r" + keys)
   program
 }
 
@@ -44,8 +44,8 @@ fn quit(program: HostProcess) -> List<Text> {
 }
 
 // The list as a new sitting shows it.
-fn reopened(file: Str = "tea.txt") -> List<Text> {
-  program = sit(file: file)
+fn reopened(file: Str = "tea.txt", role: Size = 0) -> List<Text> {
+  program = sit(file: file, role: role)
   rows = checklist(press(program, ""))
   _ = quit(program)
   rows
@@ -83,5 +83,79 @@ test "a note that's on the screen is remembered, however the sitting ends" with 
     expect not program.terminal_output().contains("being saved")
     expect reopened() == ["[x] One: needs more practice, after 2 walks", both_learned[1]]
     expect press(sit(), "\r").contains("next: →")
+  })
+}
+
+test "a passage that's set aside stays so until she walks it" with scenarios {
+  at_home(() => {
+    expect quit(sit("a{down} \rx")) == ["One: not walked yet", "Two: set aside"]
+    expect reopened() == ["[x] One: not walked yet", "[ ] Two: set aside"]
+    expect quit(sit("a{down} \r{down}"))[1] == "Two: ready to try off book, after 1 walk"
+  })
+}
+
+test "a passage that the director changes is due again, until it's put back" with scenarios {
+  at_home(() => {
+    _ = quit(sit(learn_it_all))
+    write_file("tea.txt", tea.replace("Ann to C1", "Ann to B2"))
+    expect reopened() == ["[x] One: changed by the director", "[x] Two: changed by the director"]
+    write_file("tea.txt", tea)
+    expect reopened() == both_learned
+
+    write_file("tea.txt", tea.replace("cue 1", "cue 2"))
+    expect reopened() == [both_learned[0], "[x] Two: changed by the director"]
+    expect quit(sit("\r{down} "))
+      == ["One: learned in 1 walk", "Two: ready to try off book, after 1 walk"]
+  })
+}
+
+test "drafts with one title share their standings, and keep each other's passages" with scenarios {
+  draft = tea
+    .replace("Tea", "TEA")
+    .replace("role Ann at A1\nrole Bob at D2", "role Bob at D2\nrole Ann at A1")
+    .replace("Sit.", "Do sit.\nmove Bob to D1")
+    .replace("passage One", "passage Dawn\ncue 1 (Birds)\npassage One")
+  at_home(() => {
+    _ = quit(sit(learn_it_all))
+    write_file("new.txt", draft)
+    expect reopened("new.txt", role: 1) == ["[x] Dawn: not walked yet"] + both_learned
+    program = sit(file: "new.txt", role: 1)
+    ending = press(program, "\rx")
+    expect ending.contains("end of practice") and ending.count("learned in 1 walk") == 2
+    _ = quit(program)
+
+    _ = quit(sit(" \r{right}{right}"))
+    expect reopened("new.txt", role: 1)
+      == ["[ ] Dawn: set aside", "[ ] One: learned in 2 walks", both_learned[1]]
+    write_file("new.txt", draft.replace("TEA", "Supper"))
+    expect reopened("new.txt", role: 1) == ["[x] Dawn: not walked yet"] + neither_walked
+  })
+}
+
+test "a scene with no title is known by its file's name, without folders" with scenarios {
+  untitled = tea.replace("title Tea", each("", "title"))
+  at_home(() => {
+    for file in ["tea.txt", "drafts/TEA.txt", "other.txt"] { write_file(file, untitled) }
+    _ = quit(sit(learn_it_all))
+    expect reopened("drafts/TEA.txt") == both_learned and reopened("other.txt") == neither_walked
+    write_file("tea.txt", tea.replace("Tea", "Untitled scene"))
+    expect reopened() == neither_walked
+  })
+}
+
+test "the second of two passages with one title has its own standing" with scenarios {
+  at_home(() => {
+    write_file("tea.txt", tea.replace("Two", "One"))
+    _ = quit(sit(" hh\r{down}"))
+    expect reopened() == ["[x] One: not walked yet", "[ ] One: learned in 1 walk"]
+  })
+}
+
+test "a note that she earns in a hold is saved with no key pressed" with scenarios {
+  at_home(() => {
+    program = sit("\r\r")
+    wait(1s)
+    program.signal(:kill)
+    expect reopened()[0] == "[x] One: needs more practice, after 1 walk"
   })
 }
