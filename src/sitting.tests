@@ -1,7 +1,9 @@
 // These tests run the real main again and again, on a simulated machine.
 import unix
 import extra/tui
-import server/scenarios { HostProcess, start_command, wait, write_file }
+import server/scenarios {
+  HostProcess, main_host, read_file_bytes, run_command, start_command, wait, write_file,
+}
 import ./main
 import ./samples { checklist, tea }
 
@@ -157,5 +159,138 @@ test "a note that she earns in a hold is saved with no key pressed" with scenari
     wait(1s)
     program.signal(:kill)
     expect reopened()[0] == "[x] One: needs more practice, after 1 walk"
+  })
+}
+
+const not_saving = "Progress isn't being saved"
+
+fn record_path() -> Text {
+  paths = main_host().edit_disk(disk => disk.files.keys()).filter(path => path != "tea.txt")
+  expect paths.size == 1 and paths[0].starts_with(".walk-your-part/tea-")
+  paths[0]
+}
+
+test "a damaged or unreadable record is named and left alone, and nothing is drawn" with scenarios {
+  is_cut = each(true, false)
+  at_home(() => {
+    _ = quit(sit(learn_it_all))
+    path = record_path()
+    var contents = read_file_bytes(path) else panic("it was saved")
+    if is_cut {
+      contents.truncate(contents.size / 2)
+      write_file(path, contents)
+    } else {
+      main_host().edit_disk(disk => disk.denied = [path, "/here/{path}"])
+    }
+
+    result = run_command("tea.txt", has_terminal: true)
+    said = result.stdout + result.stderr
+    expect result.exit_code == 1 and said.contains(path) and not said.contains("\x1b[?1049h")
+    expect record_path() == path and read_file_bytes(path) == contents
+    write_file("tea.txt", tea.replace("Tea", "Supper"))
+    expect reopened() == neither_walked
+  })
+}
+
+test "with no home folder she can practise, and is told that nothing is saved" with scenarios {
+  home = each("OTHER=1", "HOME=", "HOME=/nowhere", "HOME=/here/tea.txt")
+  scenarios.run(main.main, autostart: false, settings: [home], () => {
+    write_file("tea.txt", tea)
+    program = sit()
+    for keys in ["", "hh\r", right + right, "\r{down}\r", "p"] {
+      expect press(program, keys).contains(not_saving)
+    }
+
+    expect quit(program) == ["One: learned in 1 walk", "Two: learned in 1 walk", not_saving]
+    expect main_host().edit_disk(disk => disk.files.keys()) == ["tea.txt"]
+  })
+}
+
+test "she's told that saving failed until it succeeds, and then nothing is lost" with scenarios {
+  (keys, two) =
+    each(("\r{down}", both_learned[1]), ("p", neither_walked[1]), ("", neither_walked[1]))
+  at_home(() => {
+    program = sit()
+    main_host().edit_disk(disk => disk.free_bytes = 0)
+    expect press(program, "hh\r{right}{right}").contains(not_saving)
+    main_host().edit_disk(disk => disk.free_bytes = 1_000_000)
+    expect press(program, keys).contains(not_saving) == (keys == "")
+    expect not quit(program).has(not_saving)
+    expect reopened() == [both_learned[0], two]
+  })
+}
+
+test "whichever step of a save fails, the walk is counted once" with scenarios {
+  step = each(0..16)
+  at_home(() => {
+    program = sit("hh\r{right}")
+    main_host().edit_disk(disk => disk.failing_changes = [step])
+    has_failed = press(program, right).contains(not_saving)
+
+    // The steps that are tried run from inside this save to beyond it.
+    if step is 1 | 15 { expect has_failed == (step == 1) }
+    _ = press(program, "\r{down}")
+    expect not quit(program).has(not_saving)
+    expect reopened() == both_learned
+  })
+}
+
+test "a kill or a power cut during a save leaves the old standing or the new" with scenarios {
+  (is_power_cut, delay) = (each(true, false), each(0..8))
+  at_home(() => {
+    program = sit(learn_it_all + "p \r")
+    main_host().set_disk_fault(:slow(1s))
+    program.type_text(up)
+    wait(1s * delay)
+    was_shown = press(program, "").contains("Nearly walked off")
+    if delay is 0 | 7 { expect was_shown == (delay == 7) }
+    if is_power_cut { scenarios.power_loss() } else { program.signal(:kill) }
+    main_host().set_disk_fault(:ok)
+    wait(2s)
+    rows = reopened()
+    expect rows == ["[x] One: needs more practice, after 2 walks", both_learned[1]]
+      or (rows == both_learned and not was_shown)
+  })
+}
+
+test "two sittings at once keep each other's work, and both of their walks count" with scenarios {
+  at_home(() => {
+    (first, second, as_bob) = (sit("hh\r{right}"), sit("hh\r{right}"), sit("\r", role: 1))
+    main_host().set_disk_fault(:slow(20ms))
+    first.type_text(right)
+    second.type_text("{right}\r{down}")
+    as_bob.type_text("x")
+    wait(2s)
+    main_host().set_disk_fault(:ok)
+    for program in [first, second] {
+      expect quit(program) == ["One: learned in 2 walks", "Two: learned in 1 walk"]
+    }
+
+    _ = quit(as_bob)
+    expect reopened() == ["[ ] One: learned in 2 walks", both_learned[1]]
+    expect reopened(role: 1) == ["[ ] One: set aside", neither_walked[1]]
+  })
+}
+
+test "the list doesn't call a passage learned after a note in another sitting" with scenarios {
+  at_home(() => {
+    first = sit(learn_it_all)
+    _ = quit(sit(" \r{up}"))
+    expect checklist(press(first, "p"))[0] == "[x] One: needs more practice, after 2 walks"
+  })
+}
+
+test "a record that's lost during a sitting is put back, but a damaged one is left" with scenarios {
+  at_home(() => {
+    _ = quit(sit(learn_it_all))
+    (path, first) = (record_path(), sit())
+    scenarios.remove_file(path)
+    _ = quit(first)
+    expect reopened() == both_learned
+
+    second = sit()
+    write_file(path, "oops")
+    expect press(second, " \r{up}").contains(not_saving) and quit(second).has(not_saving)
+    expect scenarios.read_file(path) == "oops"
   })
 }

@@ -14,7 +14,13 @@ const study = """
   """
 
 // The program, at 80 by 24.
-type Sitting { plan: Plan, app: App, session: ui.Session, window: (Size, Size) = (80, 24) }
+type Sitting {
+  plan: Plan,
+  app: App,
+  session: ui.Session,
+  window: (Size, Size) = (80, 24),
+  is_saving: Bool = true,
+}
 
 fn Sitting.new(scene: Str) -> Sitting {
   plan = planned(scene)
@@ -31,7 +37,7 @@ fn Sitting.press(edit self, keys: Str) -> Text {
   @session.send_keys(keys)
   @session
     .render((edit provider) => with ui.View = edit provider {
-      show(@plan, edit @app, @window, is_saving: true)
+      show(@plan, edit @app, @window, @is_saving)
     })
     .text()
 }
@@ -638,6 +644,23 @@ test "every key is named in full, at any width" {
   walking = sitting.press("\r")
   for phrase in ["space stand", "enter hold", "h less help", "x set aside", "p list", "q quit"] {
     expect walking.contains(phrase)
+  }
+}
+
+test "every screen has room to say that progress isn't being saved" {
+  var sitting = Sitting(study + "cue 1 Ann: Well.\nmove Ben to C1")
+  sitting.is_saving = false
+  sitting.resize((50, 20))
+  for (keys, phrase) in [
+    ("", "Too long"),
+    ("\r", "Which part"),
+    ("\r", "Your usual help"),
+    ("\r", "2 YOU"),
+    ("  ", "Now try it off book"),
+    ("x", "Opening: set aside"),
+  ] {
+    screen = sitting.press(keys)
+    expect [phrase, "Progress isn't being saved", "q quit"].all(each => screen.contains(each))
   }
 }
 

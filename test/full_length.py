@@ -38,5 +38,13 @@ print(f"reported in {time.monotonic() - start:.1f} s")
 
 start = time.monotonic()
 terminal.type("\r\r\r" + "\x1b[C \x1b[D " * 200)
-assert "Part0: needs more practice" in terminal.quit()
+terminal.wait_for("around")
 print(f"800 keys in {time.monotonic() - start:.1f} s")
+
+start = time.monotonic()
+others = CUES // 10 - 1
+terminal.type("\r" + "x" * others)
+summary = terminal.quit()
+assert "Part0: needs more practice" in summary and summary.count(": set aside\r\n") == others
+assert "being saved" not in summary
+print(f"{others} saves in {time.monotonic() - start:.1f} s")

@@ -45,6 +45,10 @@ class Terminal:
         self.output = b""
         os.write(self.keyboard, keys.encode())
 
+    def kill(self):
+        self.program.kill()
+        self.program.wait()
+
     def quit(self):
         """Returns all that the program wrote on its way out."""
         self.type("q")
