@@ -19,12 +19,12 @@ pub type App {
   pub readonly screen: Screen,
   pub readonly practice: Practice,
   pub readonly help: Help = Help.new(),
-  pub readonly is_repeat: Bool = false,   // the passage needed more practice as this walk began
   pub readonly is_holding: Bool = false,  // standing still until the cue, with no key for each step
   pub selected_role: Size = 0,
   pub selected_passage: Size = 0,
   pub selected_note: Size = 0,
 }
+  claim not @is_holding or @screen is :walking(_)
   // She walks the passage that's next, it's still to come if she has notes on it, and practice ends
   // only when nothing is left.
   claim match @screen {
@@ -40,6 +40,17 @@ pub type App {
     every passage in old @practice.queue {
       @practice.queue.has(passage)
         or (old @screen is :choosing(ticks) and ticks.get(passage) == false)
+        or (@screen is :notes(walk)
+          and walk.passage == passage
+          and walk.notes.is_empty()
+          and not @help.was_shown)
+    }
+  }
+  // A passage becomes learned only as a walk of it ends with no notes, and no help at any point.
+  claim every method except [catch_up] {
+    every passage, so_far in @practice.progress {
+      so_far.standing is not :learned
+        or (old @practice.progress).get(passage) == so_far
         or (@screen is :notes(walk)
           and walk.passage == passage
           and walk.notes.is_empty()
@@ -72,20 +83,20 @@ pub fn App.go_on(edit self, plan: Plan) {
       self == old self
     }
     :notes(_) => @is_at_next_passage(plan)
-    :walking(_) => @screen == old @screen and @is_holding
+    :walking(_) => self == App { ..old self, is_holding: true }
     :finished => @screen is :finished
   }
 
+  @is_holding = @screen is :walking(_)
   match @screen {
     :report(_) => @screen = :casting
     :casting => @open_list()
     :choosing(ticks) => if ticks.has(true) {
       @practice.start(ticks)
-      @start_next_passage(plan)
+      @screen = next_passage(plan, @practice, @selected_role, edit @help)
     }
-    :notes(_) => @start_next_passage(plan)
-    :walking(_) => @is_holding = true
-    :finished => {}
+    :notes(_) => @screen = next_passage(plan, @practice, @selected_role, edit @help)
+    :walking(_) | :finished => {}
   }
 }
 
@@ -103,6 +114,7 @@ pub fn App.open_list(edit self) {
 pub fn App.catch_up(edit self, take saved: List<Progress>) {
   require saved.size == @practice.progress.size
   claim @practice.progress == saved and @practice.changes == old @practice.changes
+  claim @help == old @help
   claim if old @screen is :choosing(_) { @is_at_new_list() } else { @screen == old @screen }
 
   @practice.catch_up(saved)
@@ -150,16 +162,10 @@ spec fn App.is_at_next_passage(self, plan: Plan) -> Bool {
       }
 }
 
-inline fn App.start_next_passage(edit self, plan: Plan) {
-  @is_holding = false
-  if @practice.queue.first() is some(passage) {
-    standing = @practice.progress[passage].standing
-    @help.start_walk(standing)
-    @is_repeat = standing is :troublesome
-    @screen = :walking(Walk(plan, @selected_role, passage))
-  } else {
-    @screen = :finished
-  }
+fn next_passage(plan: Plan, practice: Practice, role: Size, edit help: Help) -> Screen {
+  passage = practice.queue.first() else return :finished
+  help.start_walk(practice.progress[passage].standing)
+  :walking(Walk(plan, role, passage))
 }
 
 // The walk as it would be after one more step, for claims.
@@ -238,6 +244,7 @@ pub fn App.keep_holding(edit self, plan: Plan) {
 pub fn App.set_aside(edit self, plan: Plan) {
   claim if old @screen is :walking(walk) | :notes(walk) {
     @practice.queue == (old @practice.queue).filter(passage => passage != walk.passage)
+      and @practice.follows(old @practice, walk.passage, :set_aside)
       and @is_at_next_passage(plan)
   } else {
     @screen == old @screen and @practice == old @practice
@@ -245,7 +252,8 @@ pub fn App.set_aside(edit self, plan: Plan) {
 
   if @screen is :walking(walk) | :notes(walk) {
     @practice.set_aside(walk.passage)
-    @start_next_passage(plan)
+    @is_holding = false
+    @screen = next_passage(plan, @practice, @selected_role, edit @help)
   }
 }
 

@@ -14,7 +14,7 @@ pub type Help {
   pub readonly usual: Level = :route,
   pub readonly shown: Level = :route,
   pub readonly was_shown: Bool = true,
-  pub readonly is_for_one_walk: Bool = false,
+  pub readonly standing_before: Standing = :unwalked,
 }
   // She's never shown anything in a walk that still counts as off book.
   claim @was_shown or @shown is :off_book
@@ -24,20 +24,21 @@ pub fn Help.new() -> Help { Help {} }
 pub fn Help.change_usual(edit self) { @usual = next(@usual) }
 
 pub fn Help.start_walk(edit self, standing: Standing) {
-  claim @is_for_one_walk == (standing is :ready | :learned) and @usual == old @usual
-  claim @shown == if @is_for_one_walk { :off_book } else { @usual }
+  claim @standing_before == standing and @usual == old @usual
+  claim @shown == if standing is :ready | :learned { :off_book } else { @usual }
   claim @was_shown == (@shown is not :off_book)
 
-  @is_for_one_walk = standing.starts_off_book
-  @shown = if @is_for_one_walk { :off_book } else { @usual }
+  @standing_before = standing
+  @shown = if standing.starts_off_book { :off_book } else { @usual }
   @was_shown = @shown is not :off_book
 }
 
 // Help is on either before a change or after it, so the walk can no longer be off book.
 pub fn Help.change_in_walk(edit self) {
-  claim @was_shown and @usual == if @is_for_one_walk { old @usual } else { @shown }
+  claim @was_shown
+  claim @usual == if @standing_before is :ready | :learned { old @usual } else { @shown }
 
   @shown = next(@shown)
   @was_shown = true
-  if not @is_for_one_walk { @usual = @shown }
+  if not @standing_before.starts_off_book { @usual = @shown }
 }

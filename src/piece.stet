@@ -31,7 +31,17 @@ pub fn pieces(scene: Scene, role: Size) -> List<Piece> {
   }
 
   var found = List<Piece>(), title_counts = Map<Text, Size>(), start = scene.cast[role].start
-  for passage in scene.passages {
+  for index, passage in scene.passages {
+    invariant found.size == index and positions_before(scene, index, 0).get(role) == start
+    invariant every i, piece in found { is_piece_of(scene, role, i, piece) }
+    invariant every piece in found {
+      piece.id.namesakes < (title_counts.get(piece.id.title) else 0)
+    }
+
+    invariant every i in 0..found.size {
+      every j in 0..i { found[i].id != found[j].id }
+    }
+
     title = name_key(passage.title)
     namesakes = title_counts.get(title) else 0
     title_counts[title] = namesakes + 1

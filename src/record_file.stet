@@ -47,6 +47,9 @@ fn decode(contents: [u8]) -> Record? {
   if crc.crc32(0, body) == checksum { bytes.try_decode<Record>(body) } else { none }
 }
 
+// What's saved reads back as it was.
+claim every record: Record { decode(encode(record)) == record }
+
 fn RecordFile.record_in(self, contents: [u8]) -> Record {
   decode(contents) else fail Damaged { path: @path.display() }
 }

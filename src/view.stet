@@ -249,7 +249,8 @@ fn show_walk(plan: Plan, app: App, walk: Walk) {
 
   show_heading(plan, app, walk)
   ui.row(height: :fill, () => {
-    title = plan.scene.passages[walk.passage].title + if app.is_repeat { ", again" } else { "" }
+    is_repeat = app.help.standing_before is :troublesome
+    title = plan.scene.passages[walk.passage].title + if is_repeat { ", again" } else { "" }
     show_stage(plan.scene, title, picture)
     show_legend(plan.scene, picture, staging.cue.speaker)
   })
