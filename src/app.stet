@@ -180,6 +180,23 @@ table outcome(has_notes: Bool, had_help: Bool) -> Outcome {
   false | false => :clean_off_book
 }
 
+// A walk counts once: at its first note, or else at its end.
+spec fn App.has_counted_step_since(self, earlier: App) -> Bool {
+  :walking(before) = earlier.screen else return @practice == earlier.practice
+  if @screen is :walking(after) | :notes(after) and before.notes.is_empty() {
+    if not after.notes.is_empty() {
+      return @practice.follows(earlier.practice, before.passage, :noted)
+    }
+
+    if @screen is :notes(_) {
+      earned: Outcome = if @help.was_shown { :clean_with_help } else { :clean_off_book }
+      return @practice.follows(earlier.practice, before.passage, earned)
+    }
+  }
+
+  @practice.progress == earlier.practice.progress and @practice.changes == earlier.practice.changes
+}
+
 pub fn App.take_step(edit self, plan: Plan, step: Step) {
   // She takes the step that she asked for, and a walk that ends with any note or help goes to the
   // back of the queue.
@@ -197,19 +214,7 @@ pub fn App.take_step(edit self, plan: Plan, step: Step) {
     @screen == old @screen and @practice == old @practice
   }
 
-  // A walk counts once: at its first note, or else at its end.
-  claim if old @screen is :walking(before) {
-    after = stepped(plan, before, step)
-    if before.notes.is_empty() and not after.notes.is_empty() {
-      @practice.follows(old @practice, before.passage, :noted)
-    } else if after.notes.is_empty() and @screen is :notes(_) {
-      earned: Outcome = if @help.was_shown { :clean_with_help } else { :clean_off_book }
-      @practice.follows(old @practice, before.passage, earned)
-    } else {
-      @practice.progress == old @practice.progress and @practice.changes == old @practice.changes
-    }
-  }
-
+  claim @has_counted_step_since(old self)
   claim not @is_holding and @help == old @help
 
   @is_holding = false
@@ -235,6 +240,8 @@ pub fn App.keep_holding(edit self, plan: Plan) {
       and after.square == before.square
       and @is_holding == not is_cue
   }
+
+  claim @has_counted_step_since(old self) and @help == old @help
 
   @take_step(plan, :stay)
   @is_holding = @screen is :walking(walk) and walk.step > 0
