@@ -79,10 +79,11 @@ None.
   an untitled file is the same scene as one whose title is that name.
 - Marks are compared as squares and speakers by name, so renaming a place changes no standing, and
   renaming a speaker does.
-- `.walk-your-part` is made as a scene opens, so she's told at once if it can't be. A home folder that
-  doesn't exist isn't created.
-- If `.walk-your-part` isn't a folder there's no record, so she may practise unsaved. A record that's
-  damaged during a sitting is left untouched, and saving fails. One that's deleted then is put back.
+- `.walk-your-part` is made as a scene opens, so she's told at once if it can't be. A home folder
+  that doesn't exist isn't created.
+- If `.walk-your-part` isn't a folder there's no record, so she may practise unsaved. A record
+  that's damaged during a sitting is left untouched, and saving fails. One that's deleted then is
+  put back.
 - A save that failed is tried again at the next change, when the list opens and on quitting, with
   all that the sitting has done.
 - "Progress isn't being saved" is printed after the summary, on standard output, and doesn't change
