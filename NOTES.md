@@ -1,7 +1,10 @@
 # Notes
 
 ## Open questions
-None.
+- Should n be refused when standing still would earn her a note? The ticket says that skipped lines
+  count toward her marks met, and don't spoil a clean walk. That clashes with rule 1 if she's off
+  her mark, and with rules 2 and 4 if she hides a speaker or someone runs into her. Those rules
+  win: n skips, and she gets the notes that she'd have had by standing there.
 
 ## Rules that must always hold
 1. A mark counts as met only if I'm on it at its cue, and if I am, it counts.
@@ -21,6 +24,8 @@ None.
 10. Reopening an unchanged scene gives just the standings that I left, however the sitting ended,
     unless I was told that saving failed.
 11. Practising one passage never changes what's saved for another passage, part or scene.
+12. I never skip a step of a line on which I have a move.
+13. Off book, neither n nor its name tells me when my next move comes.
 
 ## Other rules
 - A mistake in the file, or a mark that the set walls off, is named with its line, and the program
@@ -48,6 +53,10 @@ None.
   shortest only if every way collides.
 - She's told "Stay at" only when the line gives her no move and she's on her mark, and otherwise
   "Go to". A `move` to where the director already has her counts as no move.
+- n works on a line that gives her no move even if she's off her mark, and leaves her where she is.
+  Where n does nothing, a hold carries on.
+- The keys take a second row only while their names don't fit in one, as at 80 columns when n is
+  among them.
 - Two people on one square collide, behind the set too.
 - People don't stop each other: a collision is noted, and both carry on. The set and the edge of the
   stage do stop her, which costs the step and earns a note.
