@@ -85,6 +85,28 @@ pub fn Walk.take_step(edit self, plan: Plan, step: Step) {
   }
 }
 
+// Whether the line that's under way gives her a move, even one that she has made already.
+pub fn Walk.has_move(self, plan: Plan) -> Bool { plan.passages[@passage][@cue].needs[@role] > 0 }
+
+// Stands still until a line gives her a move, or the passage ends. She's judged as on any step.
+pub fn Walk.skip_to_move(edit self, plan: Plan) {
+  while not @is_over(plan) and not @has_move(plan) { @stand_until_cue(plan) }
+}
+
+fn Walk.stand_until_cue(edit self, plan: Plan) {
+  staging = plan.passages[@passage][@cue]
+  settled_step = staging.settled_step()
+  while @step + 1 < staging.steps {
+    note_count = @notes.size
+    @take_step(plan, :stay)
+
+    // Once nobody moves, a step with no note is followed by more of the same, however many.
+    if @step >= settled_step and @notes.size == note_count { @step = staging.steps - 1 }
+  }
+
+  @take_step(plan, :stay)
+}
+
 // The cue that's under way, or the last one once the walk is over.
 pub fn Walk.staging(self, plan: Plan) -> read Staging {
   plan.passages[@passage][if @is_over(plan) { @cue - 1 } else { @cue }]
