@@ -217,10 +217,25 @@ pub fn App.take_step(edit self, plan: Plan, step: Step) {
   claim @has_counted_step_since(old self)
   claim not @is_holding and @help == old @help
 
+  @advance(plan, (edit walk) => walk.take_step(plan, step))
+}
+
+// Off book, it's for her to know when she moves.
+pub fn App.can_skip(self, plan: Plan) -> Bool {
+  @screen is :walking(walk) and @help.shown is not :off_book and not walk.has_move(plan)
+}
+
+// Goes straight to her next move, or to the end of the walk if she has none left.
+pub fn App.skip(edit self, plan: Plan) {
+  if @can_skip(plan) { @advance(plan, (edit walk) => walk.skip_to_move(plan)) }
+}
+
+// Ends any hold, takes the walk further, and counts it if that brings its first note or its end.
+inline fn App.advance(edit self, plan: Plan, go_further: fn(edit Walk)) {
   @is_holding = false
   if edit @screen is :walking(walk) {
     was_clean = walk.notes.is_empty()
-    walk.take_step(plan, step)
+    go_further(edit walk)
     if was_clean and not walk.notes.is_empty() { @practice.count_first_note() }
     if walk.is_over(plan) {
       @practice.finish_walk(outcome(not walk.notes.is_empty(), @help.was_shown))

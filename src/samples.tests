@@ -18,6 +18,29 @@ pub const tea = """
     move Ann to C2
   """
 
+// Ann has just one move in One, and none in Three.
+pub const slow_tea = """
+  title Tea
+  |.....|
+  |.....|
+  role Ann at A1
+  role Bob at E2
+  passage One
+  cue 3 Bob: Anyone home?
+  cue 2 Bob: I'll let myself in.
+    move Bob to C2
+  cue 2 Bob: There you are.
+    move Ann to C1
+  cue 4 Bob: You look well.
+    move Ann to C1
+  cue 1 (The clock strikes.)
+  passage Two
+  cue 2 Bob: Sit.
+    move Ann to D1
+  passage Three
+  cue 30 Bob: It's a long story.
+  """
+
 pub fn at(name: Str) -> Square { Square.from_name(name) else panic("that isn't a square") }
 
 pub fn planned(text: Str) -> Plan { Plan.of(scene_file.read(text)) }

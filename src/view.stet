@@ -20,8 +20,9 @@ const min_rows = 20
 
 const side_width = 26
 
-// The columns that it takes to name all the keys of a walk in one row.
+// The columns that it takes to name all the keys of a walk in one row, and those that n adds.
 const all_keys_width = 76
+const skip_key_width = "n next move  ".size
 
 // How many rows of a speech are shown at once.
 const line_rows = 3
@@ -91,12 +92,14 @@ fn show_screen(plan: Plan, edit app: App, columns: Size) {
 // The keys in `own_keys` have a row to themselves if the window is too narrow for all of them.
 fn show_keys(plan: Plan, edit app: App, columns: Size) {
   handle_keys(plan, edit app)
+  can_skip = app.can_skip(plan)
   var runs = List<Run>()
-  for (key, action) in own_keys(app.screen) {
+  for (key, action) in own_keys(app.screen, can_skip) {
     runs.append([Run { text: key, style: bold }, Run { text: " {action}  ", style: faint }])
   }
 
-  is_stacked = columns < all_keys_width and not runs.is_empty()
+  width = all_keys_width + if can_skip { skip_key_width } else { 0 }
+  is_stacked = columns < width and not runs.is_empty()
   if is_stacked { ui.styled_text(runs, wraps: false) }
   ui.row(() => {
     if not is_stacked { ui.styled_text(runs, wraps: false) }
@@ -105,9 +108,10 @@ fn show_keys(plan: Plan, edit app: App, columns: Size) {
 }
 
 // The keys that are named before those that `ui.key_help` lists.
-fn own_keys(screen: Screen) -> List<(Text, Text)> {
+fn own_keys(screen: Screen, can_skip: Bool) -> List<(Text, Text)> {
   match screen {
     :walking(_) => [("←↑↓→", "step"), ("space", "stand"), ("enter", "hold")]
+      + if can_skip { [("n", "next move")] } else { [] }
     :choosing(ticks) => [
       ("↑↓", "choose"),
       ("space", "tick"),
@@ -124,6 +128,7 @@ fn handle_keys(plan: Plan, edit app: App) {
     }
 
     if ui.is_pressed(:enter) { app.go_on(plan) }
+    if ui.is_pressed(:char('n')) { app.skip(plan) }
     if app.is_holding and ui.every("hold", hold_pace) { app.keep_holding(plan) }
     if ui.is_pressed(:char('h'), help: change_of_help(app.help.shown)) { app.change_help() }
   } else if app.screen is :choosing(_) {

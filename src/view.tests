@@ -1,7 +1,7 @@
 // A Session runs the view with no terminal.
 import random
 import ./model { Rehearsal, Script }
-import ./samples { checklist, planned, tea }
+import ./samples { checklist, planned, slow_tea, tea }
 
 const study = """
   title Study
@@ -219,7 +219,10 @@ const dozen: List<Text> = [
 ]
 
 test "a legend that's too short for the cast has the speaker, and the numbered figures" {
-  var sitting = Sitting(lined_up(dozen) + "cue 2 Lee: Hello")
+  // With no move, she has n among her keys, which then take a second row.
+  (move, height) = each(("\nmove Ann to A2", 24), ("", 25))
+  var sitting = Sitting(lined_up(dozen) + "cue 2 Lee: Hello" + move)
+  sitting.resize((80, height))
   expect legend(sitting.press(begin)) == [
     "YOU Ann",
     "Lee Lee speaks",
@@ -235,6 +238,11 @@ test "a legend that's too short for the cast has the speaker, and the numbered f
     "•  a way there",
     "×  hides the speaker",
   ]
+}
+
+test "the legend gives up a row to the keys when n is among them" {
+  var sitting = Sitting(lined_up(dozen) + "cue 2 Lee: Hello")
+  expect legend(sitting.press(begin))[7..10] == ["Eve Eve", "and 4 more", "[ ] your mark"]
 }
 
 test "the legend accounts for any cast, at any height and with any help" (seed: u64) {
@@ -496,6 +504,115 @@ test "a step of her own ends a hold" {
   expect sitting.wait(9).contains("6 steps to the cue")
 }
 
+const skip_key = "n next move"
+
+// Returns those of `phrases` that aren't on the screen.
+fn missing(screen: Str, phrases: [Text]) -> List<Text> {
+  phrases.filter(phrase => not screen.contains(phrase))
+}
+
+test "n skips to her next move, and then to the end of the walk, but no farther" {
+  var sitting = Sitting(slow_tea)
+  screen = sitting.press(begin + "n")
+  expect missing(screen, ["Cue 3 of 5", "○○  2 steps to the cue", "Go to C1"]) == []
+  expect_stage(screen, ["YOU • [ ] ·  · ", " ·  · Bob ·  · "])
+
+  notes = sitting.press(right + right + "n")
+  expect missing(notes, ["A clean walk · 5 of 5 marks met", "Now try it off book"]) == []
+  expect sitting.press("n") == notes and sitting.press("\r").contains("Bob: Sit.")
+  expect sitting.summary()[0] == "One: ready to try off book, after 1 walk"
+}
+
+test "n works from partway through a line, and not on one with a move" {
+  var sitting = Sitting(slow_tea)
+  screen = sitting.press("\rh\r n")
+  expect missing(screen, ["Cue 3 of 5", "2 steps to the cue", skip_key]) == [skip_key]
+  expect sitting.press("n") == screen
+
+  halfway = sitting.press(right)
+  expect missing(halfway, ["1  · YOU[ ]", "1 step to the cue"]) == []
+  expect sitting.press("n") == halfway
+  expect missing(sitting.press(right), ["Cue 4 of 5", skip_key]) == []
+}
+
+test "n does nothing on a line whose move she has already made" {
+  var sitting = Sitting(study + "cue 3 (Dawn)\nmove Ann to B2")
+  screen = sitting.press(begin + right)
+  expect not screen.contains(skip_key) and sitting.press("n") == screen
+}
+
+test "n does nothing off book, until she turns help on" {
+  var sitting = Sitting(slow_tea)
+  screen = sitting.press("\rhh\r")
+  expect missing(screen, ["Cue 1 of 5", "3 steps to the cue", skip_key]) == [skip_key]
+  expect sitting.press("n") == screen
+  _ = sitting.press("     " + right + right + "     ")
+  expect sitting.summary()[0] == "One: learned in 1 walk"
+
+  expect sitting.press("p \rhn").contains("Cue 3 of 5")
+  _ = sitting.press(right + right + "n")
+  expect sitting.summary()[0] == "One: ready to try off book, after 2 walks"
+}
+
+test "off book, a line with a move looks just like one without, whatever n does" {
+  (window, keys) = (each((50, 20), (80, 24), (100, 24)), each("\rhh\r", begin + "hh"))
+  var still = Sitting(study + "cue 3 (Dawn)")
+  var moving = Sitting(study + "cue 3 (Dawn)\nmove Ann to B2")
+  still.resize(window)
+  moving.resize(window)
+  for key in [keys, "n", "\rn"] { expect still.press(key) == moving.press(key) }
+  screen = still.wait(2)
+  expect screen == moving.wait(2) and screen.contains("1 step to the cue")
+}
+
+test "n does nothing outside a walk" {
+  var sitting = Sitting(study + "cue 1 Ann: Well.\nmove Ben to C1")
+  for key in ["", "\r", "\r", "\r  ", "x"] {
+    screen = sitting.press(key)
+    expect not screen.contains(skip_key) and sitting.press("n") == screen
+  }
+}
+
+test "a skip ends a hold" {
+  var sitting = Sitting(slow_tea)
+  _ = sitting.press(begin + "\r")
+  _ = sitting.wait(each(0, 1))
+  screen = sitting.press("n")
+  expect missing(screen, ["Cue 3 of 5", "2 steps to the cue"]) == [] and sitting.wait(5) == screen
+}
+
+test "n doesn't end a hold on a line with a move" {
+  var sitting = Sitting(study + "cue 9 (Dawn)\nmove Ann to B2")
+  _ = sitting.press(begin + right + "\rn")
+  expect sitting.wait(2).contains("6 steps to the cue")
+}
+
+test "a note from before a skip stays" {
+  var sitting = Sitting(slow_tea)
+  notes = sitting.press(begin + up + "n" + right + right + "n")
+  expect notes.contains("This passage will come around again · 5 of 5 marks met")
+  expect notes.contains("Cue 1, step 1: Nearly walked off the stage.")
+  expect notes.count(", step ") == 1
+  expect sitting.summary()[0] == "One: needs more practice, after 1 walk"
+}
+
+test "the others make their moves as she skips, in any part" {
+  var sitting = Sitting(slow_tea)
+  expect missing(sitting.press(down + begin + "n"), ["Cue 2 of 5", "Go to C2"]) == []
+  notes = sitting.press(left + left + "n")
+  expect notes.contains("A clean walk · 5 of 5 marks met")
+  expect_stage(notes, [" ·  · Ann ·  · ", " ·  · YOU ·  · "])
+}
+
+test "marks that she skips while she's off them are missed, and the walk counts then" {
+  var sitting = Sitting(slow_tea)
+  screen = sitting.press(begin + right + "n")
+  expect missing(screen, ["Cue 3 of 5", "✗ Missed your mark, A1.", "1  · YOU[ ]"]) == []
+  expect sitting.summary()[0] == "One: needs more practice, after 1 walk"
+  expect sitting.press(right + " n").contains("come around again · 3 of 5 marks met")
+  expect sitting.summary()[0] == "One: needs more practice, after 1 walk"
+}
+
 test "choosing a note shows its moment" {
   var sitting = Sitting(two_passages)
   first = sitting.press(begin + down + " " + right)
@@ -647,6 +764,16 @@ test "every key is named in full, at any width" {
   }
 }
 
+test "every key is named in full when n is among them, saving or not" {
+  var sitting = Sitting(slow_tea)
+  sitting.resize((each(50..=92), each(20, 24)))
+  sitting.is_saving = each(true, false)
+  screen = sitting.press(begin)
+  expect missing(screen, ["←↑↓→ step", "space stand", "enter hold", skip_key]) == []
+  expect missing(screen, ["h less help", "x set aside", "p list", "q quit"]) == []
+  expect screen.contains("Progress isn't being saved") == not sitting.is_saving
+}
+
 test "every screen has room to say that progress isn't being saved" {
   var sitting = Sitting(study + "cue 1 Ann: Well.\nmove Ben to C1")
   sitting.is_saving = false
@@ -674,7 +801,7 @@ test "a window that's too small asks for a larger one, and her keys do nothing t
   _ = sitting.press(begin + right)
   for size in [(49, 24), (80, 19), (40, 12), (12, 8)] {
     sitting.resize(size)
-    for key in ["", up, down, left, right, " ", "\r", "h", "x", "p"] {
+    for key in ["", up, down, left, right, " ", "\r", "h", "x", "p", "n"] {
       expect words_on(sitting.press(key)) == "{request} q quits"
     }
   }
@@ -685,6 +812,15 @@ test "a window that's too small asks for a larger one, and her keys do nothing t
     and walk.square.name() == "C1"
     and walk.notes.is_empty()
   expect ["1 ███ · YOU", "next:", "3 steps to the cue"].all(phrase => screen.contains(phrase))
+}
+
+test "she can't skip while the window is too small" {
+  var sitting = Sitting(slow_tea)
+  screen = sitting.press(begin)
+  sitting.resize((49, 24))
+  _ = sitting.press("n")
+  sitting.resize((80, 24))
+  expect sitting.press("") == screen
 }
 
 test "q quits from a window that's too small" {
@@ -723,7 +859,8 @@ fn long_winded() -> Text {
 test "whatever she does in a small window, she's then just where she was" (seed: u64) {
   set_time_limit(120s)
   var rng = random.new(seed), steady = Sitting(long_winded()), shrunk = Sitting(long_winded())
-  keys = [up, up, down, down, page_down, left, right, " ", "\r", "\r", "x", "h", "p", "a", "\t"]
+  keys: List<Text> =
+    [up, up, down, down, page_down, left, right] + [" ", "\r", "\r", "x", "h", "p", "a", "\t", "n"]
   large = (50 + rng.below(3) * rng.below(20), 20 + rng.below(3) * rng.below(5))
   steady.resize(large)
   shrunk.resize(large)
@@ -748,7 +885,7 @@ test "whatever she does in a small window, she's then just where she was" (seed:
 }
 
 test "no run of keys breaks the screen, at any size" (choices: List<u8>, columns: u8, rows: u8) {
-  keys = [up, down, left, right, " ", " ", "\r", "\r", "x", "h", "p", "a", "\t"]
+  keys = [up, down, left, right, " ", " ", "\r", "\r", "x", "h", "p", "a", "\t", "n"]
   var sitting = Sitting(two_passages)
   least = each((0, 0), (min_columns, min_rows))
   sitting.resize((least.0 + columns % 100, least.1 + rows % 30))
