@@ -350,6 +350,16 @@ pub fn Rehearsal.take_step(edit self, plan: Plan, offset: Point) {
   if not @outcomes[@passage].starts_with("learned") { @queue.push(@passage) }
 }
 
+// She has help on, and the line gives her no move.
+pub fn Rehearsal.can_skip(self) -> Bool {
+  line = @script.passages[@passage].get(@cue) else return false
+  @help() != no_help and line.starts[@role] == line.marks[@role]
+}
+
+pub fn Rehearsal.skip(edit self, plan: Plan) {
+  while @can_skip() { @take_step(plan, (0, 0)) }
+}
+
 fn Rehearsal.count_walk(edit self, standing: Str) {
   @walks[@passage] += 1
   @outcomes[@passage] = "{standing} {@walks[@passage].with_noun("walk", "walks")}"

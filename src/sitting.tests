@@ -5,7 +5,7 @@ import server/scenarios {
   HostProcess, main_host, read_file_bytes, run_command, start_command, wait, write_file,
 }
 import ./main
-import ./samples { checklist, tea }
+import ./samples { checklist, slow_tea, tea }
 
 const up = "\x1b[A"
 const down = "\x1b[B"
@@ -157,6 +157,37 @@ test "a note that she earns in a hold is saved with no key pressed" with scenari
   at_home(() => {
     program = sit("\r\r")
     wait(1s)
+    program.signal(:kill)
+    expect reopened()[0] == "[x] One: needs more practice, after 1 walk"
+  })
+}
+
+test "a walk that she skips through is printed when she quits" with scenarios {
+  at_home(() => {
+    write_file("tea.txt", slow_tea)
+    expect quit(sit("\rn{right}{right}nn\r")) == [
+      "One: ready to try off book, after 1 walk",
+      "Two: not walked yet",
+      "Three: not walked yet",
+    ]
+  })
+}
+
+test "a walk that a skip ends is saved at once" with scenarios {
+  at_home(() => {
+    write_file("tea.txt", slow_tea)
+    program = sit("a{down}{down} \r")
+    expect press(program, "n").contains("A clean walk · 1 of 1 mark met")
+    program.signal(:kill)
+    expect reopened() == neither_walked + ["[x] Three: ready to try off book, after 1 walk"]
+  })
+}
+
+test "a note that she earns in a skip is saved at once" with scenarios {
+  at_home(() => {
+    write_file("tea.txt", slow_tea)
+    program = sit("\r{right}")
+    expect press(program, "n").contains("Cue 3 of 5")
     program.signal(:kill)
     expect reopened()[0] == "[x] One: needs more practice, after 1 walk"
   })

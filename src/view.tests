@@ -907,6 +907,7 @@ const arrows: List<((Int, Int), Text)> = [
 
 fn expect_as_modeled(screen: Str, rehearsal: Rehearsal) {
   for phrase in rehearsal.phrases() { expect screen.contains(phrase) }
+  expect screen.contains(skip_key) == rehearsal.can_skip()
   if not rehearsal.is_walking() { return }
   lines = screen.lines()
   expect lines[lines.size - 7].trim_prefix("│").trim_suffix("│").trim() == rehearsal.last_step()
@@ -960,6 +961,13 @@ test "every screen of a random rehearsal agrees with a plain model" (seed: u64) 
       if rng.below(20) == 0 {
         rehearsal.change_help()
         expect_as_modeled(sitting.press("h" + hide_way(edit rehearsal)), rehearsal)
+      }
+
+      if rng.below(6) == 0 {
+        rehearsal.skip(sitting.plan)
+        expect_as_modeled(sitting.press("n"), rehearsal)
+        expect sitting.summary() == rehearsal.summary()
+        continue
       }
 
       offset = if rng.below(8) > 0 {
