@@ -222,11 +222,43 @@ pub fn App.take_step(edit self, plan: Plan, step: Step) {
 
 // Off book, it's for her to know when she moves.
 pub fn App.can_skip(self, plan: Plan) -> Bool {
+  claim result
+    == (@screen is :walking(walk)
+      and @help.shown is :route | :mark
+      and not walk.is_moved_on(plan, walk.cue))
+
   @screen is :walking(walk) and @help.shown is not :off_book and not walk.has_move(plan)
+}
+
+// The walk as it would be after a skip, for claims.
+fn skipped(plan: Plan, take walk: Walk) -> Walk {
+  walk.skip_to_move(plan)
+  walk
 }
 
 // Goes straight to her next move, or to the end of the walk if she has none left.
 pub fn App.skip(edit self, plan: Plan) {
+  // It ends any hold, and a walk that it ends goes to the back of the queue, as one with help does.
+  claim if (old self).can_skip(plan) and old @screen is :walking(before) {
+    after = skipped(plan, before)
+    not @is_holding
+      and if after.cue == plan.scene.passages[before.passage].cues.size {
+        @screen == :notes(after) and @practice.queue == old @practice.queue[1..] + [before.passage]
+      } else {
+        @screen == :walking(after) and @practice.queue == old @practice.queue
+      }
+  } else {
+    self == old self
+  }
+
+  claim @has_counted_step_since(old self) and @help == old @help
+
+  // Off book it gives nothing away, and it never earns her "learned".
+  claim if @help.shown is :off_book { self == old self }
+  claim every passage, so_far in @practice.progress {
+    so_far.standing is not :learned or (old @practice.progress).get(passage) == so_far
+  }
+
   if @can_skip(plan) { @advance(plan, (edit walk) => walk.skip_to_move(plan)) }
 }
 

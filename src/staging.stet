@@ -92,7 +92,11 @@ pub fn Staging.position(self, role: Size, step: Size) -> Square {
 }
 
 // The step after which nobody moves.
-pub fn Staging.settled_step(self) -> Size { @routes.map(route => route.steps()).max() else 0 }
+pub fn Staging.settled_step(self) -> Size {
+  claim every route in @routes { route.steps() <= result }
+
+  @routes.map(route => route.steps()).max() else 0
+}
 
 // A detour starts where the role does, and goes over the floor to its mark in time for the cue.
 pub fn Staging.reroute(edit self, stage: ProofOnly<Stage>, role: Size, take route: Route) {

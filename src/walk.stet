@@ -2,6 +2,7 @@
 import ./judge { Fault, Stride }
 import ./plan { Plan, positions_before }
 import ./route { is_one_step }
+import ./sightline { hides }
 import ./square { Square, Step }
 import ./staging { Staging }
 
@@ -67,6 +68,13 @@ pub fn Walk.take_step(edit self, plan: Plan, step: Step) {
     if due.is_empty() { @notes == old @notes } else { @notes == old @notes + [note] }
   }
 
+  claim if step is :stay and old @step < current.steps {
+    @has_stood_since(plan, old self) and every fault: Fault {
+      @notes.size > old @notes.size
+        or not @is_at_fault_standing(plan, old @cue, old @step + 1, fault)
+    }
+  }
+
   staging = plan.passages[@passage][@cue]
   from = @square
   aim = from.after(step)
@@ -86,17 +94,60 @@ pub fn Walk.take_step(edit self, plan: Plan, step: Step) {
 }
 
 // Whether the line that's under way gives her a move, even one that she has made already.
-pub fn Walk.has_move(self, plan: Plan) -> Bool { plan.passages[@passage][@cue].needs[@role] > 0 }
+pub fn Walk.has_move(self, plan: Plan) -> Bool {
+  claim result == @is_moved_on(plan, @cue)
+
+  staging = plan.passages[@passage][@cue]
+
+  // Standing still is a route of no steps.
+  need = staging.needs[@role]
+  spec mark = staging.cue.marks[@role]
+  prove route.leads(plan.scene.stage, route.Route { squares: [mark] }, mark, mark)
+  need > 0
+}
+
+// In the scene as it's written, her mark on this line isn't where the director had her before it.
+pub spec fn Walk.is_moved_on(self, plan: Plan, cue: Int) -> Bool {
+  plan.scene.passages.get(@passage)?.cues.get(cue) is some(line)
+    and line.marks.get(@role) != positions_before(plan.scene, @passage, cue).get(@role)
+}
 
 // Stands still until a line gives her a move, or the passage ends. She's judged as on any step.
 pub fn Walk.skip_to_move(edit self, plan: Plan) {
-  while not @is_over(plan) and not @has_move(plan) { @stand_until_cue(plan) }
+  require @passage < plan.passages.size and @cue <= plan.passages[@passage].size
+  spec lines = plan.passages[old @passage]
+
+  // She skips no step of a line with a move, and stops only at one or at the end.
+  claim every cue in old @cue..@cue { not @is_moved_on(plan, cue) }
+  claim self == old self or (@cue > old @cue and @step == 0)
+  claim @cue == lines.size or @is_moved_on(plan, @cue)
+
+  // A mark that she skips is met exactly when she's on it.
+  claim @marks_met
+    == old @marks_met + lines[old @cue..@cue].count(line => line.cue.marks[@role] == @square)
+  claim @has_stood_since(plan, old self)
+
+  while not @is_over(plan) and not @has_move(plan) {
+    invariant old @cue <= @cue <= lines.size and @has_stood_since(plan, old self)
+    invariant @marks_met
+      == old @marks_met + lines[old @cue..@cue].count(line => line.cue.marks[@role] == @square)
+
+    @stand_until_cue(plan)
+  }
 }
 
 fn Walk.stand_until_cue(edit self, plan: Plan) {
+  require @step < plan.passages[@passage][@cue].steps
+  spec mark = plan.passages[old @passage][old @cue].cue.marks[old @role]
+  claim (@cue, @step) == (old @cue + 1, 0) and @has_stood_since(plan, old self)
+  claim @marks_met == old @marks_met + if @square == mark { 1 } else { 0 }
+
   staging = plan.passages[@passage][@cue]
   settled_step = staging.settled_step()
   while @step + 1 < staging.steps {
+    invariant @cue == old @cue and old @step <= @step < staging.steps
+    invariant @marks_met == old @marks_met and @has_stood_since(plan, old self)
+
     note_count = @notes.size
     @take_step(plan, :stay)
 
@@ -105,6 +156,41 @@ fn Walk.stand_until_cue(edit self, plan: Plan) {
   }
 
   @take_step(plan, :stay)
+}
+
+// She hasn't moved since `earlier`, and has its notes, and then just those that standing has
+// earned.
+spec fn Walk.has_stood_since(self, plan: Plan, earlier: Walk) -> Bool {
+  (@role, @passage, @square) == (earlier.role, earlier.passage, earlier.square)
+    and earlier.notes.size <= @notes.size
+    and @notes[..earlier.notes.size] == earlier.notes
+    and every cue: Size, step: Size, fault: Fault {
+      is_since = (cue > earlier.cue or (cue == earlier.cue and step > earlier.step))
+        and (cue < @cue or (cue == @cue and step <= @step))
+      @has_note(cue, step, fault)
+        == (earlier.has_note(cue, step, fault)
+          or (is_since and earlier.is_at_fault_standing(plan, cue, step, fault)))
+    }
+}
+
+spec fn Walk.has_note(self, cue: Size, step: Size, fault: Fault) -> Bool {
+  any note in @notes {
+    note.cue == cue and note.step == step and note.faults.has(fault)
+  }
+}
+
+spec fn Walk.is_at_fault_standing(self, plan: Plan, cue: Size, step: Size, fault: Fault) -> Bool {
+  line = plan.passages.get(@passage)?.get(cue) else return false
+  1 <= step <= line.steps and match fault {
+    :missed_mark => step == line.steps and line.cue.marks.get(@role) != @square
+    :bumped(_) => false
+    :collided(other) => other != @role and line.routes.get(other)?.at(step) == @square
+    :hid_speaker(index) => plan.scene.seats.get(index) is some(seat)
+      and line.cue.speaker is some(speaker)
+      and speaker != @role
+      and line.routes.get(speaker) is some(way)
+      and hides(plan.scene.stage, seat.square, way.at(step), @square)
+  }
 }
 
 // The cue that's under way, or the last one once the walk is over.
