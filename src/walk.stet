@@ -68,6 +68,7 @@ pub fn Walk.take_step(edit self, plan: Plan, step: Step) {
     if due.is_empty() { @notes == old @notes } else { @notes == old @notes + [note] }
   }
 
+  // A skip is made of steps like this one.
   claim if step is :stay and old @step < current.steps {
     @has_stood_since(plan, old self) and every fault: Fault {
       @notes.size > old @notes.size
@@ -97,11 +98,10 @@ pub fn Walk.take_step(edit self, plan: Plan, step: Step) {
 pub fn Walk.has_move(self, plan: Plan) -> Bool {
   claim result == @is_moved_on(plan, @cue)
 
-  staging = plan.passages[@passage][@cue]
+  need = plan.passages[@passage][@cue].needs[@role]
 
   // Standing still is a route of no steps.
-  need = staging.needs[@role]
-  spec mark = staging.cue.marks[@role]
+  spec mark = plan.passages[@passage][@cue].cue.marks[@role]
   prove route.leads(plan.scene.stage, route.Route { squares: [mark] }, mark, mark)
   need > 0
 }
@@ -127,13 +127,7 @@ pub fn Walk.skip_to_move(edit self, plan: Plan) {
     == old @marks_met + lines[old @cue..@cue].count(line => line.cue.marks[@role] == @square)
   claim @has_stood_since(plan, old self)
 
-  while not @is_over(plan) and not @has_move(plan) {
-    invariant old @cue <= @cue <= lines.size and @has_stood_since(plan, old self)
-    invariant @marks_met
-      == old @marks_met + lines[old @cue..@cue].count(line => line.cue.marks[@role] == @square)
-
-    @stand_until_cue(plan)
-  }
+  while not @is_over(plan) and not @has_move(plan) { @stand_until_cue(plan) }
 }
 
 fn Walk.stand_until_cue(edit self, plan: Plan) {
