@@ -62,3 +62,78 @@ Strauß and STRAUSS, Οδυσσεύς and ΟΔΥΣΣΕΎΣ, and Zoë and ZOË al
   outside the folder is refused by name. HOME empty, relative or missing gives the warning.
 - **Six sittings at once,** with 40 walks each, counted 240 walks.
 - **The screen:** 50 by 20 with long names, and a hold across a note, Ctrl-Z and a small window.
+
+## 2027-01-07, second review, at 56639d1
+I found three more bugs: one of speed, and two small ones with `title`. I read all of the program,
+and ran the built one in a terminal, on what the first review hadn't tried. The code hasn't changed
+since then, so that review's two bugs are still open.
+
+### Bugs
+**1. With full help, each key can take seconds when someone blocks her way.** It takes a large set
+and many listed seats. This Python prints a 40 by 20 set with three roles, a house of 200 seats, and
+Bob standing in the only door:
+
+    def column(c): return "A" * (c // 26) + chr(65 + c % 26)
+    print("|" + "." * 40, "|" + "#" * 20 + "." + "#" * 19, *["|#" + "." * 38 + "#"] * 18, sep="\n")
+    for i in range(200): print(f"seat {i} at {column(i % 40)}{22 + i // 40}")
+    print("role Ann at C20\nrole Bob at U2\nrole Cy at B3")
+    print("cue 100 Bob: None shall pass.\nmove Ann to U1\nmove Cy to AM20")
+
+Press Enter past the report, play Ann and start the passage. Press space, and then Enter to hold.
+She's allowed to practise a clash that has been reported, so a key should answer at once, and the
+hold should take 20 s, as it does in the last two rows.
+
+| | To start the walk | One step | A hold of 99 steps |
+|-|-|-|-|
+| As above | 13.5 s | 6.7 s | 121 s |
+| With only the first 20 seats | 2.0 s | 1.0 s | 30 s |
+| With "just your mark" | at once | at once | 20 s |
+| With Bob at T1, out of the door | at once | at once | 20 s |
+
+The screen stands still meanwhile, and q waits too. On 80 by 40, with 40 roles and 200 seats, a step
+took 23 to 52 s. On 20 by 12, with 10 roles and 5 seats, there's no delay to notice.
+
+**2. A second `title` line renames the scene without a word, and her standings seem to be gone.**
+
+    title Act 1
+    |...
+    role Ann at A1
+    passage One
+    cue 1 (x)
+
+Press Enter, h, h, Enter, space and q, which prints "One: learned in 1 walk". Then add these lines
+at the end, and open it again:
+
+    title Act 2
+    passage Two
+    cue 1 (y)
+
+It should be refused at line 6, or else One should still be learned. README.md has the title come
+first, and NOTES.md says that a mistake in the file is named with its line, as a second role or seat
+of one name is. The program opens it as "Act 2", with "One: not walked yet". The old standing
+returns if the line is taken out. The same happens when a speech runs on to a second line that
+begins with that word, as in `title and he knows it.`
+
+**3. An empty `title` line gives a blank heading.** Open the scene above with just `title` as its
+first line. NOTES.md says that this "counts as no title", so the heading should be "Untitled scene",
+as it is with no such line. It's blank.
+
+### For the owner to decide
+- **Two scenes with one name overwrite each other's standings.** Learn `act1/scene1.txt`, with no
+  `title` and no `passage` line. Then walk `act2/scene1.txt`, which has the same role and other
+  cues. The first is now "changed by the director", and its "learned" is lost for good. So it is
+  with two scenes that both have `title Hamlet`. README.md does say that a scene is known by its
+  title or its file's name, but rule 11 promises that practising never changes another scene.
+- **An unclosed parenthesis loses the speaker.** `cue 1 (aside Bob: Hello` is taken for a stage
+  direction, so she gets "A clean walk" while standing between Bob and a listed seat. With the
+  parenthesis closed, the line is refused, with advice to put the speaker first.
+
+### What else I tried, and found right
+- **Input:** clicks and the wheel on a long speech, a click on the cast, a paste, Tab, and arrows
+  with Shift or Ctrl. Enter pressed while a slow scene opens doesn't dismiss the report.
+- **Starting:** output redirected or piped, input from /dev/null, a folder for a scene, `TERM=dumb`
+  and the C locale.
+- **The record's name:** titles such as `../../x`, `/`, 60 emoji and 5,000 letters, file names that
+  aren't UTF-8, and a home folder that's a link or has `..`, a space or braces in it.
+- **A write that's refused,** by a file size limit of 0, gives the warning and keeps the old record.
+- **Limits:** a cue of 2^56 steps, and a seat on row 2^56 - 1. A longer cue is refused.
