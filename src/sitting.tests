@@ -325,3 +325,58 @@ test "a record that's lost during a sitting is put back, but a damaged one is le
     expect scenarios.read_file(path) == "oops"
   })
 }
+
+// Space makes a clean walk of One, and a step up earns a note.
+const knock = "title Act 1\n|...\nrole Ann at A1\npassage One\ncue 1 (A knock)"
+
+// From the list, these start One, off book or with help.
+const off_book = "hh\r"
+const with_help = "\r"
+
+// Types these keys while the record can be neither read nor written.
+fn press_unsaved(program: HostProcess, keys: Str) {
+  main_host().edit_disk(disk => disk.denied = [".walk-your-part", "/here/.walk-your-part"])
+  expect press(program, keys).contains(not_saving)
+  main_host().edit_disk(disk => disk.denied = [])
+}
+
+test "between a late walk and one that it hadn't seen, the lower standing wins" with scenarios {
+  (late, other, standing) = each(
+    (" ", with_help + up, "needs more practice, after 2 walks"),
+    (" ", with_help + " ", "ready to try off book, after 2 walks"),
+    (" ", off_book + " ", "learned in 2 walks"),
+    (" ", with_help + up + "x", "set aside"),
+    (" ", "", "learned in 1 walk"),
+    (up, off_book + " ", "needs more practice, after 2 walks"),
+  )
+  at_home(() => {
+    write_file("tea.txt", knock)
+    first = sit(off_book)
+    press_unsaved(first, late)
+    _ = quit(sit(other))
+    expect quit(first) == ["One: {standing}"]
+    expect reopened().map(row => copy row[4..]) == ["One: {standing}"]
+  })
+}
+
+test "the list has the lower standing, and she can then earn another" with scenarios {
+  at_home(() => {
+    write_file("tea.txt", knock)
+    first = sit(off_book)
+    press_unsaved(first, " ")
+    _ = quit(sit(with_help + up))
+    expect checklist(press(first, "p")) == ["[x] One: needs more practice, after 2 walks"]
+    _ = press(first, "\r ")
+    expect quit(first) == ["One: learned in 3 walks"]
+  })
+}
+
+test "a walk that's saved at once gives the standing, whatever she hadn't seen" with scenarios {
+  at_home(() => {
+    write_file("tea.txt", knock)
+    first = sit(off_book)
+    _ = quit(sit(with_help + up))
+    _ = press(first, " ")
+    expect quit(first) == ["One: learned in 2 walks"]
+  })
+}
