@@ -1,4 +1,5 @@
 // These tests run the real main again and again, on a simulated machine.
+import random
 import unix
 import extra/tui
 import server/scenarios {
@@ -378,5 +379,79 @@ test "a walk that's saved at once gives the standing, whatever she hadn't seen" 
     _ = quit(sit(with_help + up))
     _ = press(first, " ")
     expect quit(first) == ["One: learned in 2 walks"]
+  })
+}
+
+// What she can do in a walk of One that starts off book. Three presses of h count as help.
+table Deed | keys: Str | standing: Str {
+  noted    | "\x1b[A"  | "needs more practice"
+  helped   | "hhh "    | "ready to try off book"
+  given_up | "\x1b[Ax" | "set aside"
+  off_book | " "       | "learned"
+}
+
+test "of any two walks that could each be the latest, the lower standing wins" with scenarios {
+  (late, other, is_other_late) = (each(Deed.all), each(Deed.all), each(false, true))
+  at_home(() => {
+    write_file("tea.txt", knock)
+    (first, second) = (sit(off_book), sit(off_book))
+    press_unsaved(first, late.keys)
+    if is_other_late { press_unsaved(second, other.keys) } else { _ = press(second, other.keys) }
+    _ = quit(second)
+    expect quit(first)[0].contains(Deed.all[min(Int(late), Int(other))].standing)
+  })
+}
+
+// A full disk can still be read.
+type DiskState = working | full | unreadable
+
+fn press_with(disk_state: DiskState, program: HostProcess, keys: Str) -> Text {
+  main_host().edit_disk(disk => {
+    disk.free_bytes = if disk_state is :full { 0 } else { 1_000_000 }
+    disk.denied = if disk_state is :unreadable { ["/here/.walk-your-part"] } else { [] }
+  })
+
+  press(program, keys)
+}
+
+data Walked { sitting: Int, draft: Text, deed: Deed, is_saved: Bool = false }
+
+test "however sittings save, learned means a clean latest walk off book" (seed: u64)
+    with scenarios {
+  var rng = random.new(seed), walks = List<Walked>()
+  drafts: List<Text> = ["tea.txt", "tea.txt", if rng.below(2) == 0 { "tea.txt" } else { "new.txt" }]
+  at_home(() => {
+    write_file("tea.txt", knock)
+    write_file("new.txt", knock.replace("cue 1 ", "cue 1 Ann: "))
+    programs = drafts.map(draft => sit(off_book, draft))
+    for _ in 0..12 {
+      sitting = rng.below(programs.size)
+      (program, draft) = (programs[sitting], drafts[sitting])
+      disk_state = DiskState.all[rng.below(3)]
+      deed = if rng.below(2) == 0 { Deed.off_book } else { Deed.all[rng.below(3)] }
+      is_walked = rng.below(3) > 0
+      if is_walked {
+        walks.push(Walked { sitting, draft, deed })
+        _ = press_with(disk_state, program, deed.keys)
+      }
+
+      row = checklist(press_with(disk_state, program, "p"))[0]
+      if disk_state is :working {
+        for edit walk in walks { walk.is_saved = walk.is_saved or walk.sitting == sitting }
+        if is_walked { expect row.contains(deed.standing) }
+      }
+
+      // It can't know of a walk that another sitting hasn't saved, or in a record it can't read.
+      known =
+        walks.filter(walk => walk.draft == draft and (walk.is_saved or walk.sitting == sitting))
+      if disk_state is not :unreadable {
+        if row.contains("learned") { expect known.last()?.deed == Deed.off_book }
+        if not drafts.has("new.txt") and row.contains(" walk") and not known.is_empty() {
+          expect row.ends_with(" {known.size.with_noun("walk", "walks")}")
+        }
+      }
+
+      _ = press(program, if row.starts_with("[x]") { "\r" } else { " \r" })
+    }
   })
 }
