@@ -20,7 +20,7 @@
    late or not.
 8. No step is taken while the window is too small.
 9. A passage is called learned only if my latest counted walk of it, in this part and with my
-   present moves, was clean and wholly off book.
+   present moves, was clean and wholly off book, in whatever order my sittings save.
 10. Reopening an unchanged scene gives just the standings that I left, however the sitting ended,
     unless I was told that saving failed.
 11. Practising one passage never changes what's saved for another passage, part or scene.
@@ -94,7 +94,13 @@
   that's damaged during a sitting is left untouched, and saving fails. One that's deleted then is
   put back.
 - A save that failed is tried again at the next change, when the list opens and on quitting, with
-  all that the sitting has done.
+  all that the sitting has done. While it can't write the record, it still takes in other sittings'
+  work if it can read it.
+- A sitting has seen a walk if it had taken it in before making its own. Several late walks of a
+  passage are compared by the standing that they end with, including a late x after them. An x by
+  itself isn't a walk, so it sets the passage aside however late it's saved, unless it's learned.
+- An unseen walk lowers a late one even if another draft's moves have since replaced it in the
+  record. Walks that are put back in a record that was deleted or replaced are late ones.
 - "Progress isn't being saved" is printed after the summary, on standard output, and doesn't change
   the exit code.
 - No summary is printed if she quits before picking a part, or if every passage is "not walked yet".

@@ -2,6 +2,7 @@ import system { FakeDisk }
 import ./piece { pieces }
 import ./samples { tea }
 import ./scene_file
+import ./wording
 
 with Fs, Disk, FileInfo, FileControl = FakeDisk.new()
 
@@ -54,4 +55,16 @@ test "a home folder that's missing isn't created" {
   expect file.read() is none
   expect file.update(sample(), _ => {}) fails io.Error { reason: :missing, .. }
   expect not io.exists("home")
+}
+
+test "a record that was saved with no histories has the same standings" {
+  hex = [
+    "2c32932b824e80abed62582435323763353262302d306565302d343932642d393765382d3835623534376439",
+    "616461320264836c2de63dc287436f6e6543616e6e008234074e8582f46189e782df2775590000a103da2301",
+    "9d0bce82df27755902000243626f62824f35d15ec0d1c801836c2de63dc2874374776f43616e6e008234074e",
+    "8582f46189e782df2775590200a103da23019d0bce82df27755902010143626f62824f35d15ec0ede201",
+  ].join("")
+  record = decode(codec.from_hex(hex) else panic("it's hex")) else panic("it's a whole record")
+  standings = pieces(scene_file.read(tea), 0).map(each => wording.standing(record.progress(each)))
+  expect standings == ["learned in 1 walk", "needs more practice, after 1 walk"]
 }

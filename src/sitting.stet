@@ -3,7 +3,7 @@ import uuid
 import ./app { App }
 import ./piece { Piece, pieces }
 import ./plan { Plan }
-import ./record { Record }
+import ./record { Record, Turn }
 import ./record_file { RecordFile }
 import ./view
 
@@ -13,6 +13,7 @@ pub type Sitting {
   id: Text,
   file: RecordFile?,       // none if she has no home folder
   record: Frozen<Record>,  // as it was last read, with all of this sitting's changes
+  turns: List<Turn> = [],  // those changes
 }
 
 // Fails if there's a record that can't be read.
@@ -45,7 +46,11 @@ pub fn Sitting.sync(edit self, plan: Plan) {
   if @app.screen is :report(_) | :casting { return }
 
   part = pieces(plan.scene, @app.selected_role)
-  @record.edit_value(record => record.add_changes(@id, part, @app.practice.changes))
+  for change in @app.practice.changes[@turns.size..] {
+    @turns.push(Turn { change, seen: @record.walk_counts(part[change.passage]) })
+  }
+
+  @record.edit_value(record => record.add_turns(@id, part, @turns))
   if @file is some(file) {
     {
       @record = Frozen.of(@merged_with(file, part))
@@ -53,6 +58,9 @@ pub fn Sitting.sync(edit self, plan: Plan) {
     } catch _ {
       @is_saving = false
     }
+
+    for edit turn in @turns { turn.is_late = true }
+    if not @is_saving { @take_in(file, part) }
   }
 
   @app.catch_up(part.map(each => @record.progress(each)))
@@ -60,15 +68,20 @@ pub fn Sitting.sync(edit self, plan: Plan) {
 
 // Returns the record that's on the disk, once it has all of this sitting's changes.
 fn Sitting.merged_with(self, file: RecordFile, part: [Piece]) -> Record {
-  changes = @app.practice.changes
-
   // A save that failed may read back and still not be durable, so it's always made again.
   if @is_saving {
     match file.read() {
-      some(found) => if found.change_count(@id) == changes.size { return found }
+      some(found) => if found.change_count(@id) == @turns.size { return found }
       none => if @record.entries.is_empty() { return Record() }
     }
   }
 
-  file.update(@record, (edit record) => record.add_changes(@id, part, changes))
+  file.update(@record, (edit record) => record.add_turns(@id, part, @turns))
+}
+
+// A record that can't be written may still be read, and have a later walk than any of hers here.
+fn Sitting.take_in(edit self, file: RecordFile, part: [Piece]) {
+  var found = (file.read() catch _ { none }) else return
+  found.add_turns(@id, part, @turns)
+  @record = Frozen.of(found)
 }

@@ -334,11 +334,26 @@ const knock = "title Act 1\n|...\nrole Ann at A1\npassage One\ncue 1 (A knock)"
 const off_book = "hh\r"
 const with_help = "\r"
 
-// Types these keys while the record can be neither read nor written.
+// A full disk can still be read.
+type DiskState = working | full | unreadable
+
+fn set_disk(state: DiskState) {
+  main_host().edit_disk(disk => {
+    disk.free_bytes = if state is :full { 0 } else { 1_000_000 }
+    disk.denied = if state is :unreadable { [".walk-your-part"] } else { [] }
+  })
+}
+
+// Types these keys while the disk is in this state.
+fn press_with(state: DiskState, program: HostProcess, keys: Str) -> Text {
+  set_disk(state)
+  screen = press(program, keys)
+  set_disk(:working)
+  screen
+}
+
 fn press_unsaved(program: HostProcess, keys: Str) {
-  main_host().edit_disk(disk => disk.denied = [".walk-your-part", "/here/.walk-your-part"])
-  expect press(program, keys).contains(not_saving)
-  main_host().edit_disk(disk => disk.denied = [])
+  expect press_with(:unreadable, program, keys).contains(not_saving)
 }
 
 test "between a late walk and one that it hadn't seen, the lower standing wins" with scenarios {
@@ -402,18 +417,6 @@ test "of any two walks that could each be the latest, the lower standing wins" w
   })
 }
 
-// A full disk can still be read.
-type DiskState = working | full | unreadable
-
-fn press_with(disk_state: DiskState, program: HostProcess, keys: Str) -> Text {
-  main_host().edit_disk(disk => {
-    disk.free_bytes = if disk_state is :full { 0 } else { 1_000_000 }
-    disk.denied = if disk_state is :unreadable { ["/here/.walk-your-part"] } else { [] }
-  })
-
-  press(program, keys)
-}
-
 data Walked { sitting: Int, draft: Text, deed: Deed, is_saved: Bool = false }
 
 test "however sittings save, learned means a clean latest walk off book" (seed: u64)
@@ -432,7 +435,8 @@ test "however sittings save, learned means a clean latest walk off book" (seed: 
       is_walked = rng.below(3) > 0
       if is_walked {
         walks.push(Walked { sitting, draft, deed })
-        _ = press_with(disk_state, program, deed.keys)
+        screen = press_with(disk_state, program, deed.keys)
+        expect screen.contains(not_saving) == (disk_state is not :working)
       }
 
       row = checklist(press_with(disk_state, program, "p"))[0]
@@ -453,5 +457,87 @@ test "however sittings save, learned means a clean latest walk off book" (seed: 
 
       _ = press(program, if row.starts_with("[x]") { "\r" } else { " \r" })
     }
+  })
+}
+
+test "only a walk of the same passage and part can lower a late one" with scenarios {
+  (keys, role) = each((" \r{up}", 0), ("\r{up}{up}", 1), ("\rx", 0))
+  at_home(() => {
+    first = sit("hh\r{right}")
+    press_unsaved(first, right)
+    _ = quit(sit(keys, role: role))
+    expect quit(first)[0] == "One: learned in 1 walk"
+  })
+}
+
+test "a late walk isn't lowered by her own, or by one that the sitting had seen" with scenarios {
+  at_home(() => {
+    write_file("tea.txt", knock)
+    _ = quit(sit(with_help + up))
+    first = sit(off_book)
+    press_unsaved(first, "{up}\r ")
+    if each(false, true) {
+      _ = quit(sit(off_book + " "))
+      expect quit(first) == ["One: learned in 4 walks"]
+    } else {
+      expect quit(first) == ["One: learned in 3 walks"]
+    }
+  })
+}
+
+test "a walk that's saved at once gives the standing, with a late one before it" with scenarios {
+  at_home(() => {
+    write_file("tea.txt", knock)
+    first = sit(off_book)
+    press_unsaved(first, "{up}\r")
+    _ = quit(sit(with_help + up))
+    _ = press(first, " ")
+    expect quit(first) == ["One: learned in 3 walks"]
+  })
+}
+
+test "a late walk is lowered by one of its own draft, though another's came after" with scenarios {
+  (keys, standing) =
+    each(("", "learned in 1 walk"), (with_help + up, "needs more practice, after 1 walk"))
+  at_home(() => {
+    write_file("tea.txt", knock)
+    write_file("new.txt", knock.replace("cue 1", "cue 2"))
+    first = sit(off_book)
+    press_unsaved(first, " ")
+    _ = quit(sit(keys))
+    _ = quit(sit(with_help + up, "new.txt"))
+    expect quit(first) == ["One: {standing}"]
+  })
+}
+
+test "a walk that's put back in a new record is a late one" with scenarios {
+  at_home(() => {
+    first = sit(learn_it_all)
+    scenarios.remove_file(record_path())
+    _ = quit(sit(with_help + up))
+    expect quit(first) == ["One: needs more practice, after 2 walks", "Two: learned in 1 walk"]
+  })
+}
+
+test "setting a passage aside isn't a walk, however late it's saved" with scenarios {
+  (keys, standing) = each((with_help + up, "set aside"), (off_book + " ", "learned in 1 walk"))
+  at_home(() => {
+    write_file("tea.txt", knock)
+    first = sit(off_book)
+    press_unsaved(first, "x")
+    _ = quit(sit(keys))
+    expect quit(first) == ["One: {standing}"]
+  })
+}
+
+test "a sitting that still can't save takes in a later note" with scenarios {
+  at_home(() => {
+    write_file("tea.txt", knock)
+    first = sit(off_book)
+    _ = press_with(:full, first, " ")
+    _ = quit(sit(with_help + up))
+    set_disk(:full)
+    expect checklist(press(first, "p")) == ["[x] One: needs more practice, after 2 walks"]
+    expect quit(first) == ["One: needs more practice, after 2 walks", not_saving]
   })
 }
