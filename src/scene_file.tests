@@ -168,3 +168,15 @@ test "any name may hold the words that join a name to a square" {
   expect scene.passages[0].cues.map(cue => (cue.speaker, cue.marks[0].name()))
     == [(0, "A1"), (none, "C1")]
 }
+
+const act_one = "title Act 1\n|...\nrole Ann at A1\npassage One\ncue 1 (A knock)\n"
+const one_title = "a scene has one title line, before any passage or cue"
+
+test "a second title line is refused, and so is one that follows a passage or a cue" {
+  untitled = act_one.replace("title Act 1\n", "")
+  expect mistake_in(act_one + "title Act 2\npassage Two\ncue 1 (A bell)") == "6: {one_title}"
+  expect mistake_in(act_one + "title and he knows it.") == "6: {one_title}"
+  expect mistake_in(act_one.replace("|...", "title\n|...")) == "2: {one_title}"
+  expect mistake_in(untitled + "title Act 1") == "5: {one_title}"
+  expect read(untitled.replace("passage", "title Act 1\npassage")).heading() == "Act 1"
+}

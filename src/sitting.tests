@@ -541,3 +541,17 @@ test "a sitting that still can't save takes in a later note" with scenarios {
     expect quit(first) == ["One: needs more practice, after 2 walks", not_saving]
   })
 }
+
+test "a second title is refused, and her standings are there once it's taken out" with scenarios {
+  at_home(() => {
+    write_file("tea.txt", knock)
+    _ = quit(sit(off_book + " "))
+    write_file("tea.txt", knock + "\ntitle Act 2\npassage Two\ncue 1 (A bell)")
+    result = run_command("tea.txt")
+    expect result.exit_code == 1
+    expect result.stderr
+      == "walk-your-part: line 6: a scene has one title line, before any passage or cue\n"
+    write_file("tea.txt", knock + "\npassage Two\ncue 1 (A bell)")
+    expect reopened() == ["[ ] One: learned in 1 walk", "[x] Two: not walked yet"]
+  })
+}
