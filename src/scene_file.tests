@@ -1,3 +1,4 @@
+import random
 import ./samples { at }
 
 // Returns what's wrong with a file, after the number of its line.
@@ -179,4 +180,28 @@ test "a second title line is refused, and so is one that follows a passage or a 
   expect mistake_in(act_one.replace("|...", "title\n|...")) == "2: {one_title}"
   expect mistake_in(untitled + "title Act 1") == "5: {one_title}"
   expect read(untitled.replace("passage", "title Act 1\npassage")).heading() == "Act 1"
+}
+
+test "wherever title lines are put, a scene has the title of its only one, or is refused" (
+  seed: u64,
+) {
+  var rng = random.new(seed)
+  var lines: List<Text> = ["# Draft", "|...", "|...", "seat box at A5", "role Ann at A1"]
+  lines += ["passage One", "cue 1 Ann: Well.", "move Ann to B1", "passage Two", "cue 1 (Dusk)"]
+  if rng.below(2) == 0 { lines.retain(line => line != "passage One") }
+  titles: List<Text> = ["title Act 1", "title Act 2", "  TITLE Act 1", "title", "Title \t"]
+  for _ in 0..1 + rng.below(3) {
+    lines.insert(rng.below(lines.size + 1), titles[rng.below(titles.size)])
+  }
+
+  places = List.filled_by(lines.size, i => i).filter(i => titles.has(lines[i]))
+  stray = places.first_where(i => {
+    i != places[0] or lines[..i].any(line => line.starts_with("passage") or line.starts_with("cue"))
+  })
+
+  if stray is some(i) {
+    expect mistake_in(lines.join("\n")) == "{i + 1}: {one_title}"
+  } else {
+    expect (read(lines.join("\n")).title else "") == lines[places[0]].trim()[5..].trim()
+  }
 }
