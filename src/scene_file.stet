@@ -11,6 +11,7 @@ pub data Mistake { line_number: Int?, message: Text }
 type Reader {
   scene: Scene = Scene {},
   line_number: Int = 0,
+  has_title_line: Bool = false,
   seats: Set<Text> = Set(),
   places: Map<Text, Square> = Map(),
   roles: Map<Text, Size> = Map(),
@@ -50,7 +51,7 @@ fn Reader.read_line(edit self, line: Str) {
   words = unicode.words(line)
   rest = words[1..].join(" ")
   match words[0].lower_ascii() {
-    "title" => @scene.title = rest
+    "title" => @read_title(rest)
     "seat" => @read_seat(rest)
     "place" => @read_place(rest)
     "role" => @read_role(rest)
@@ -59,6 +60,15 @@ fn Reader.read_line(edit self, line: Str) {
     "move" => @read_move(rest)
     else => fail @mistake("a line can't begin with \"{words[0]}\"")
   }
+}
+
+fn Reader.read_title(edit self, title: Str) {
+  if @has_title_line or not @scene.passages.is_empty() {
+    fail @mistake("a scene has one title line, before any passage or cue")
+  }
+
+  @has_title_line = true
+  @scene.title = title
 }
 
 fn Reader.read_row(edit self, drawing: Str) {
