@@ -205,3 +205,18 @@ test "wherever title lines are put, a scene has the title of its only one, or is
     expect (read(lines.join("\n")).title else "") == lines[places[0]].trim()[5..].trim()
   }
 }
+
+const ann_and_bob = act_one.replace("passage", "role Bob at C1\npassage")
+const unclosed = "close the parenthesis, like this: cue 2 (A knock)"
+
+test "a stage direction that leaves a parenthesis open is refused" {
+  line = each("(aside Bob: Hello", "(A knock", "(aside Bob: Hello (smiles)")
+  expect mistake_in(ann_and_bob.replace("(A knock)", line)) == "6: {unclosed}"
+}
+
+test "parentheses needn't match after a speaker, and a closed direction may name one" {
+  cue = read(ann_and_bob.replace("(A knock)", "Bob: (aside Hello")).passages[0].cues[0]
+  expect cue.speaker == 1 and cue.words == "(aside Hello"
+  direction = read(ann_and_bob.replace("A knock", "Enter Bob: he sits")).passages[0].cues[0]
+  expect direction.speaker is none and direction.words == "(Enter Bob: he sits)"
+}
