@@ -220,3 +220,30 @@ test "parentheses needn't match after a speaker, and a closed direction may name
   direction = read(ann_and_bob.replace("A knock", "Enter Bob: he sits")).passages[0].cues[0]
   expect direction.speaker is none and direction.words == "(Enter Bob: he sits)"
 }
+
+// Takes out matching pairs until there are none.
+fn is_left_open(text: Str) -> Bool {
+  var marks = text.replace("Bob:", "").replace("x", "")
+  while marks.contains("()") { marks = marks.replace("()", "") }
+  marks.contains("(")
+}
+
+test "no cue is read with a parenthesis left open, unless it comes after the speaker" {
+  var lines: List<Text> = ["("]
+  for _ in 0..6 {
+    for line in lines {
+      parts = line.split_text("Bob:")
+      has_speaker = List
+        .filled_by(parts.size - 1, i => parts[..=i].join(""))
+        .any(start => not is_left_open(start))
+      mistake = mistake_in(ann_and_bob.replace("(A knock)", line))
+      expect (mistake == "6: {unclosed}") == (is_left_open(line) and not has_speaker)
+      if has_speaker { expect mistake.starts_with("6: put the speaker first") }
+
+      spoken = read(ann_and_bob.replace("(A knock)", "Bob: {line}")).passages[0].cues[0]
+      expect spoken.speaker == 1 and spoken.words == line
+    }
+
+    lines = lines.flat_map(line => ["(", ")", "Bob:", "x"].map(more => line + more))
+  }
+}
