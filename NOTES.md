@@ -26,7 +26,8 @@
 11. Practising one passage never changes what's saved for another passage, part or scene.
 12. I never skip a step of a line on which I have a move.
 13. Off book, neither n nor its name tells me when my next move comes.
-14. A file is never opened with its title replaced.
+14. A file is never opened with its title replaced, or with a speaker lost in an unclosed
+    parenthesis.
 
 ## Other rules
 - A mistake in the file, or a mark that the set walls off, is named with its line, and the program

@@ -150,6 +150,10 @@ fn Reader.read_cue(edit self, rest: Str) {
 
 fn Reader.speech(self, line: Str) -> (Size?, Text) {
   if line.starts_with("(") {
+    if is_unclosed_direction(line) {
+      fail @mistake("close the parenthesis, like this: cue 2 (A knock)")
+    }
+
     if has_colon_outside_parentheses(line) {
       fail @mistake("put the speaker first, like this: cue 4 Nora: (aside) Hello")
     }
@@ -160,6 +164,21 @@ fn Reader.speech(self, line: Str) -> (Size?, Text) {
   (name, some(words)) = line.cut(':') else fail @mistake(cue_example)
   speaker = @roles.get(unicode.name_key(name)) else fail @not_in_cast(name.trim())
   (speaker, words.trim())
+}
+
+// What follows a speaker's colon is a speech, in which parentheses needn't match.
+fn is_unclosed_direction(line: Str) -> Bool {
+  var open_count = 0
+  for symbol in line.chars {
+    match symbol {
+      '(' => open_count += 1
+      ')' if open_count > 0 => open_count -= 1
+      ':' if open_count == 0 => return false
+      else => {}
+    }
+  }
+
+  open_count > 0
 }
 
 fn has_colon_outside_parentheses(line: Str) -> Bool {
