@@ -555,3 +555,15 @@ test "a second title is refused, and her standings are there once it's taken out
     expect reopened() == ["[ ] One: learned in 1 walk", "[x] Two: not walked yet"]
   })
 }
+
+test "a scene with an empty title line is the same untitled scene as without it" with scenarios {
+  at_home(() => {
+    write_file("tea.txt", knock.replace("title Act 1", "title"))
+    program = sit()
+    expect press(program, "").starts_with("Untitled scene")
+    expect press(program, off_book + " ").starts_with("Untitled scene")
+    _ = quit(program)
+    write_file("tea.txt", knock.replace("title Act 1\n", ""))
+    expect reopened() == ["[ ] One: learned in 1 walk"]
+  })
+}
