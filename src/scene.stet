@@ -17,8 +17,10 @@ pub data Cue { line_number: Int, speaker: Size?, words: Text, steps: Steps, mark
 // A run of cues that's practised as one.
 pub data Passage { title: Text, cues: List<Cue> }
 
+pub type Title = Text where not it.is_empty()
+
 pub data Scene {
-  title: Text? = none,
+  title: Title? = none,
   stage: Stage = Stage.new(),
   seats: List<Spot> = [],
   places: List<Spot> = [],
