@@ -31,10 +31,7 @@ pub data Scene {
 pub fn Scene.heading(self) -> Text { @title else "Untitled scene" }
 
 // What the scene in the file at `path` is known by, from one sitting to the next.
-pub fn Scene.name(self, path: Str) -> Text {
-  if @title is some(title) and not title.is_empty() { return title }
-  path.cut_last('/').1 else path
-}
+pub fn Scene.name(self, path: Str) -> Text { @title else path.cut_last('/').1 else path }
 
 // Returns "door (C1)" for a square that has a name, and "C1" for any other.
 pub fn Scene.describe(self, square: Square) -> Text {

@@ -1,6 +1,6 @@
 // Reads a scene from its text file. README.md describes the format.
 import unicode
-import ./scene { Cue, Passage, Role, Scene, Spot, Steps }
+import ./scene { Cue, Passage, Role, Scene, Spot, Steps, Title }
 import ./square { Square }
 import ./stage { Tile }
 
@@ -68,7 +68,7 @@ fn Reader.read_title(edit self, title: Str) {
   }
 
   @has_title_line = true
-  @scene.title = title
+  @scene.title = Title.of(title)
 }
 
 fn Reader.read_row(edit self, drawing: Str) {
