@@ -94,3 +94,46 @@ test "wherever she strays to, her way is clear if any is, and late only if it ha
     }
   }
 }
+
+// Tries each kind of way in turn, and asks the judge about every step, however long that takes.
+fn plain_advice(scene: Scene, staging: Staging, role: Size, from: Square, taken: Size) -> Route? {
+  (to, settled_step) = (staging.cue.marks[role], staging.settled_step())
+  for (last_step, is_fussy) in [
+    (staging.steps, true),
+    (staging.steps, false),
+    (Size.largest(), false),
+  ] {
+    errand = Errand { from, to, first_step: taken, last_step, settled_step }
+    found = quickest(scene.stage, errand, (number, before, after) => {
+      faults =
+        judge.faults(scene, staging, Stride { role, number, from: before, aim: after, to: after })
+      is_hidden = staging.cue.speaker == role
+        and List.filled_by(staging.routes.size, other => other).any(other => {
+          square = staging.position(other, number)
+          other != role and scene.seats.any(seat => hides(scene.stage, seat.square, after, square))
+        })
+
+      if is_fussy {
+        faults.is_empty() and not is_hidden
+      } else {
+        not faults.any(fault => fault is :collided(_))
+      }
+    })
+
+    if found is not none { return found }
+  }
+
+  shortest(scene.stage, from, to)
+}
+
+test "wherever she strays to, she's shown just the way that a plain search finds" (seed: u64) {
+  var rng = random.new(seed)
+  plan = planned(Script.new(edit rng).text)
+  for staging in plan.passages[rng.below(plan.passages.size)] {
+    (role, taken) = (rng.below(model.cast.size), rng.below(staging.steps))
+    for square in plan.scene.stage.floor {
+      expect advice(plan.scene, staging, role, square, taken)
+        == plain_advice(plan.scene, staging, role, square, taken)
+    }
+  }
+}
