@@ -12,6 +12,10 @@ type Care =
   | collisions
   | everything  // hiding the speaker too, or if this is the speaker, being hidden
 
+// The answers of `is_hiding` so far. A search asks about the same squares at step after step, and
+// each answer takes a look from every seat.
+type Hidings = Map<(Square, Square), Bool>
+
 // Reroutes whoever has a move and is in trouble, until nobody can do better alone. That ends, since
 // each change leaves fewer collisions, or as many and fewer steps on which a speaker is hidden.
 pub fn untangle(scene: Scene, edit staging: Staging) {
@@ -41,8 +45,12 @@ fn better_route(scene: Scene, staging: Staging, role: Size) -> Route? {
       and route.steps() <= staging.steps
   }
 
+  var known = Hidings()
   for care in [Care.everything, Care.collisions] {
-    if strides(staging, role).all(stride => is_clear(scene, staging, stride, care)) { return none }
+    if strides(staging, role).all(stride => is_clear(scene, staging, stride, care, edit known)) {
+      return none
+    }
+
     move = errand_from(staging, role, staging.position(role, 0), 0)
     if clear_route(scene, staging, role, move, care) is some(found) { return found }
   }
@@ -63,11 +71,18 @@ pub fn advice(
 
   in_time = errand_from(staging, role, square, steps_taken)
   however_late = Errand { ..in_time, last_step: Size.largest() }
+
+  // A search that fails has tried every square at every step. So the least demanding comes first,
+  // and the others are made only if it shows that they could succeed.
+  soonest = clear_route(scene, staging, role, however_late, :collisions) else {
+    return shortest(scene.stage, square, staging.cue.marks[role])
+      else panic("she walked here from a square that leads to her mark")
+  }
+
+  if steps_taken + soonest.steps() > staging.steps { return soonest }
   clear_route(scene, staging, role, in_time, :everything)
     else clear_route(scene, staging, role, in_time, :collisions)
-    else clear_route(scene, staging, role, however_late, :collisions)
-    else shortest(scene.stage, square, staging.cue.marks[role])
-    else panic("she walked here from a square that leads to her mark")
+    else soonest
 }
 
 // A role's steps on its planned route, as far as the first on which everyone stands still.
@@ -96,28 +111,41 @@ fn clear_route(scene: Scene, staging: Staging, role: Size, errand: Errand, care:
       and (route.steps() == 0 or errand.first_step + route.steps() <= errand.last_step)
   }
 
+  var known = Hidings()
   quickest(scene.stage, errand, (number, from, to) => {
-    is_clear(scene, staging, Stride { role, number, from, aim: to, to }, care)
+    is_clear(scene, staging, Stride { role, number, from, aim: to, to }, care, edit known)
   })
 }
 
-fn is_clear(scene: Scene, staging: Staging, stride: Stride, care: Care) -> Bool {
-  faults = judge.faults(scene, staging, stride)
-  match care {
-    :collisions => not faults.any(fault => fault is :collided(_))
-    :everything => faults.is_empty() and not is_hidden_speaker(scene, staging, stride)
+fn is_clear(
+  scene: Scene,
+  staging: Staging,
+  stride: Stride,
+  care: Care,
+  edit known: Hidings,
+) -> Bool {
+  for other in 0..staging.routes.size {
+    if judge.collides(staging, stride, other) { return false }
   }
-}
 
-fn is_hidden_speaker(scene: Scene, staging: Staging, stride: Stride) -> Bool {
-  if staging.cue.speaker != stride.role { return false }
+  if care is :collisions { return true }
+  speaker = staging.cue.speaker else return true
+  if speaker != stride.role {
+    return not is_hiding(scene, staging.position(speaker, stride.number), stride.to, edit known)
+  }
+
   for other, route in staging.routes {
-    square = route.at(stride.number)
-    if other != stride.role
-        and scene.seats.any(seat => hides(scene.stage, seat.square, stride.to, square)) {
-      return true
+    if other != speaker and is_hiding(scene, stride.to, route.at(stride.number), edit known) {
+      return false
     }
   }
 
-  false
+  true
+}
+
+// Whether someone on `square` hides the speaker from any seat.
+fn is_hiding(scene: Scene, speaker: Square, square: Square, edit known: Hidings) -> Bool {
+  known.get_or_insert_by((speaker, square), () => {
+    scene.seats.any(seat => hides(scene.stage, seat.square, speaker, square))
+  })
 }

@@ -38,12 +38,13 @@ print(f"stepped in {press(terminal, ' ', '99 steps to the cue'):.2f} s")
 print(f"held for {press(terminal, chr(13), 'around', seconds=25):.1f} s")
 terminal.quit()
 
-# Each has Bob's start, his mark and hers. Every way is spoiled, by a collision or a sightline.
+# Each has Bob's start, his mark and hers. Who's speaking decides which sightlines are in her way.
 BLOCKS = {
     "he stands in the door": ("U2", "U2", "U1"),
     "he gets to the door first": ("U12", "U2", "U1"),
     "he leaves the door to stand on her mark": ("U2", "A1", "A1"),
     "he's beside her mark": ("AL3", "AL3", "AM3"),
+    "he's between her and her mark": ("AH3", "AH3", "AM3"),
     "he crosses the stage": ("C3", "AL3", "AM3"),
     "he stands in front of the door": ("U3", "U3", "U1"),
     "the door is seen past him": ("U1", "U1", "A1"),
@@ -52,8 +53,8 @@ BLOCKS = {
 for block, (start, mark, her_mark) in BLOCKS.items():
     for line in ["Ann: Let me by.", "Bob: No.", "Cy: Hush.", "(Thunder)"]:
         cast = ["role Ann at C20", f"role Bob at {start}", "role Cy at B3"]
-        cue = [f"cue 100 {line}", f"move Ann to {her_mark}", f"move Bob to {mark}", "move Cy to AM20"]
-        terminal = Terminal("\n".join(hall(f"{block} {line}") + cast + cue))
+        moves = [f"move Ann to {her_mark}", f"move Bob to {mark}", "move Cy to AM20"]
+        terminal = Terminal("\n".join(hall(f"{block} {line}") + cast + [f"cue 100 {line}"] + moves))
         terminal.wait_for("quit")
         terminal.type("\r\r" if b"director" in terminal.output else "\r")
         terminal.wait_for("practise?")
