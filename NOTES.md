@@ -1,10 +1,9 @@
 # Notes
 
 ## Open questions
-- Should n be refused when standing still would earn her a note? The ticket says that skipped lines
-  count toward her marks met, and don't spoil a clean walk. That clashes with rule 1 if she's off
-  her mark, and with rules 2 and 4 if she hides a speaker or someone runs into her. Those rules
-  win: n skips, and she gets the notes that she'd have had by standing there.
+- Should an x that's saved late lose to a walk that its sitting hadn't seen? The rule for late saves
+  only names walks. So an x by itself sets the passage aside however late it's saved, unless it's
+  learned. An x that follows a late walk is that walk's standing, and the lower one wins.
 
 ## Rules that must always hold
 1. A mark counts as met only if I'm on it at its cue, and if I am, it counts.
@@ -55,6 +54,7 @@
   shortest only if every way collides.
 - She's told "Stay at" only when the line gives her no move and she's on her mark, and otherwise
   "Go to". A `move` to where the director already has her counts as no move.
+- n skips even where standing still earns a note, and she gets all of those notes.
 - n works on a line that gives her no move even if she's off her mark, and leaves her where she is.
   Where n does nothing, a hold carries on.
 - The keys take a second row only while their names don't fit in one, as at 80 columns when n is
@@ -99,8 +99,7 @@
   all that the sitting has done. While it can't write the record, it still takes in other sittings'
   work if it can read it.
 - A sitting has seen a walk if it had taken it in before making its own. Several late walks of a
-  passage are compared by the standing that they end with, including a late x after them. An x by
-  itself isn't a walk, so it sets the passage aside however late it's saved, unless it's learned.
+  passage are compared by the standing that they end with.
 - An unseen walk lowers a late one even if another draft's moves have since replaced it in the
   record. Walks that are put back in a record that was deleted or replaced are late ones.
 - "Progress isn't being saved" is printed after the summary, on standard output, and doesn't change
