@@ -58,6 +58,7 @@ for block, (start, mark, her_mark) in BLOCKS.items():
         terminal.wait_for("quit")
         terminal.type("\r\r" if b"director" in terminal.output else "\r")
         terminal.wait_for("practise?")
-        times = [press(terminal, "\r", "next:"), press(terminal, " ", "99"), press(terminal, " ", "8")]
+        answers = [("\r", "next:"), (" ", "99"), (" ", "8")]
+        times = [press(terminal, keys, answer) for keys, answer in answers]
         print(f"{max(times):.2f} s when {block}, on {line}")
         terminal.quit()
