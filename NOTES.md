@@ -1,10 +1,5 @@
 # Notes
 
-## Open questions
-- Should an x that's saved late lose to a walk that its sitting hadn't seen? The rule for late saves
-  only names walks. So an x by itself sets the passage aside however late it's saved, unless it's
-  learned. An x that follows a late walk is that walk's standing, and the lower one wins.
-
 ## Rules that must always hold
 1. A mark counts as met only if I'm on it at its cue, and if I am, it counts.
 2. I'm blamed for hiding a speaker exactly when I block a line to them from a listed seat that no
@@ -29,53 +24,46 @@
     parenthesis.
 
 ## Other rules
+These are the rules that neither SPEC.md nor README.md gives.
+
+### The scene file
 - A mistake in the file, or a mark that the set walls off, is named with its line, and the program
   exits with 1 before it takes over the screen.
-- Names are matched whatever their case. A place's name wins over a square that's spelled the same.
+- A place's name wins over a square that's spelled the same.
 - Cues before the first `passage` form one called "Opening".
-- A line takes the steps that the file allots it, and its cue is the last of them. Someone with no
-  move on a line has the same mark as on the line before.
-- She may practise a move that's too long, once it has been reported. Practice gives that line as
-  many steps as its longest move needs.
-- She's blamed for a clash that the director's own positions cause. She's told before practice, and
-  may set that passage aside.
-- Each passage starts with everyone, including her, where the director has them. Within a passage
-  she carries on from wherever she really is.
-- A move's length is that of the shortest way around the set. If it's people who leave no way in
-  time, that's reported as a collision.
+- A `title` line with nothing after it counts as no title. A file's name includes its extension, and
+  an untitled file is the same scene as one whose title is that name.
+
+### Routes
 - Someone with a move takes the quickest way that collides with nobody and keeps the speaker in
   view, waiting or going around if there are steps to spare. Failing that they avoid collisions, and
-  failing that they go straight to their mark.
-- Routes are improved for one person at a time, so a clash that two could avoid only together is
-  reported as a collision, and she's blamed for it.
-- If no way is both free of collisions and in time, she's shown the quickest that collides with
-  nobody, waiting if need be, with the others counted as staying on their marks after the cue. A way
-  isn't free of collisions if someone runs into her once she's on her mark. She's shown the plain
-  shortest only if every way collides.
+  failing that they go straight to their mark, which is reported as a collision, not a long move.
+- The way that she's shown may include waiting. The others count as staying on their marks after the
+  cue, and a way collides if someone runs into her once she's on her mark. If every way collides,
+  she's shown the plain shortest.
+
+### A walk
+- A passage starts with the others where the director has them. Within a passage she carries on from
+  wherever she really is.
 - She's told "Stay at" only when the line gives her no move and she's on her mark, and otherwise
   "Go to". A `move` to where the director already has her counts as no move.
-- n skips even where standing still earns a note, and she gets all of those notes.
-- n works on a line that gives her no move even if she's off her mark, and leaves her where she is.
-  Where n does nothing, a hold carries on.
-- The keys take a second row only while their names don't fit in one, as at 80 columns when n is
-  among them.
-- Two people on one square collide, behind the set too.
-- People don't stop each other: a collision is noted, and both carry on. The set and the edge of the
-  stage do stop her, which costs the step and earns a note.
-- Hiding is judged after every step of a line. A sightline that only touches the corner of her
-  square isn't blocked. She's blamed even if another actor is on the same sightline.
-- A sightline that passes between two wall squares, through the corner where they touch, is blocked.
-  One that touches the corner of just one wall square is open. That goes for her notes, the report,
-  the × squares and everyone's routes.
-- Any note at all, or any help, sends a passage to the back of the queue.
+- She's blamed for a clash even if the director's own positions cause it, or if only two people
+  together could avoid it.
+- People collide behind the set too, and don't stop each other: both carry on. A bump costs her the
+  step.
+- A sightline isn't blocked by her square, or by a single wall square, if it only touches a corner.
+  She's blamed even if another actor is on the same sightline. Her notes, the report, the × squares
+  and everyone's routes all go by the same sightlines.
 - Whether h lasts for one walk or changes her usual help is settled as the walk starts, so a note on
   the way doesn't alter it. The same goes for ", again", which follows the title of a passage that
   needs more practice.
-- A passage that's set aside keeps its count of walks. One that was learned and has since had a
-  note, or been changed by the director, is set aside like any other.
+
+### The screen
 - The first passage is selected each time that the list opens.
-- No two figures look alike. Each is the start of its name's last word, or an initial and a number,
-  as G2 is for Guard 2. If that could be taken for another figure, it's their number in the cast.
+- The keys of a walk or the list take a second row only while a walk's keys, with h named "less
+  help", wouldn't fit in one, as at 80 columns when n is among them.
+- A figure is drawn as the start of its name's last word, or as an initial and a number, as G2 is
+  for Guard 2. If that could be taken for another figure, it's their number in the cast.
 - The legend lists the cast in order. If that doesn't fit, it lists her, then the speaker, even off
   book, then the figures drawn as a bare number, then the rest, each group in cast order. It has as
   many as fit, and then a row such as "and 3 more".
@@ -83,26 +71,26 @@
   walk list each fault by itself, in full.
 - A set that's too big for the screen is shown around her. Seats are drawn only in the room that the
   set leaves, and count whether they're drawn or not.
-- A window under 50 columns or under 20 rows shows only a request for a larger one, and that q
-  quits. Other keys do nothing, apart from Ctrl-C, Ctrl-L and Ctrl-Z, and a hold waits. When it's
-  large enough again she's just where she was, in a long speech or a list too.
-- A `title` line with nothing after it counts as no title. A file's name includes its extension, and
-  an untitled file is the same scene as one whose title is that name.
+- A window that's too small shows only a request for a larger one, and that q quits. Other keys do
+  nothing, apart from Ctrl-C, Ctrl-L and Ctrl-Z, and a hold waits. When it's large enough again
+  she's just where she was, in a long speech or a list too.
+- No summary is printed if she quits before picking a part, or if every passage is "not walked yet".
+  "Progress isn't being saved" is printed after any summary, on standard output, and doesn't change
+  the exit code.
+
+### The record
+- A passage that's set aside keeps its count of walks, unless the director had changed it.
 - Marks are compared as squares and speakers by name, so renaming a place changes no standing, and
   renaming a speaker does.
-- `.walk-your-part` is made as a scene opens, so she's told at once if it can't be. A home folder
-  that doesn't exist isn't created.
-- If `.walk-your-part` isn't a folder there's no record, so she may practise unsaved. A record
-  that's damaged during a sitting is left untouched, and saving fails. One that's deleted then is
-  put back.
+- `.walk-your-part` is made as a scene opens, so she's told at once if it can't be, or if it isn't a
+  folder, and may practise unsaved. A home folder that doesn't exist isn't created.
+- A record that's damaged during a sitting is left untouched, and saving fails. One that's deleted
+  or replaced then gets that sitting's walks back, as late ones.
 - A save that failed is tried again at the next change, when the list opens and on quitting, with
   all that the sitting has done. While it can't write the record, it still takes in other sittings'
   work if it can read it.
-- A sitting has seen a walk if it had taken it in before making its own. Several late walks of a
-  passage are compared by the standing that they end with.
-- An unseen walk lowers a late one even if another draft's moves have since replaced it in the
-  record. Walks that are put back in a record that was deleted or replaced are late ones.
-- "Progress isn't being saved" is printed after the summary, on standard output, and doesn't change
-  the exit code.
-- No summary is printed if she quits before picking a part, or if every passage is "not walked yet".
-- No progress line is shown while a scene opens.
+- A sitting has seen a walk if it had taken it in before making its own. An unseen walk lowers a
+  late one even if another draft's moves have since replaced it in the record. Several late walks of
+  a passage are compared by the standing that they end with.
+- An x by itself sets a passage aside however late it's saved, unless it's learned. An x after a
+  late walk is that walk's standing.
