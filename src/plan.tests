@@ -1,7 +1,7 @@
 // These check whole plans, for small crowded scenes, against the rules as an onlooker would put
 // them.
 import ./report
-import ./samples { at, planned }
+import ./samples { at, planned, sample_scene }
 import ./square { Square, Step }
 import ./walk { Walk }
 
@@ -100,8 +100,6 @@ test "following the advice earns no notes, if any way does" (direction: Directio
     expect walk.marks_met == 1 and at_worst_hides(walk)
   }
 }
-
-const sample_scene: Str = embed "../scenes/the-will.txt"
 
 test "the sample scene has nothing to report, and each part can be walked cleanly" {
   plan = planned(sample_scene)

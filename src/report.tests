@@ -3,10 +3,10 @@ import ./model { Script }
 import ./samples { planned }
 import ./scene_file { Mistake }
 
-const study = "|.T..\n|....\n|....\nplace desk at C1\nrole Ann at A1\nrole Ben at A3\n"
+const office = "|.T..\n|....\n|....\nplace desk at C1\nrole Ann at A1\nrole Ben at A3\n"
 
 fn reported(cues: Str) -> List<Text> {
-  warnings(planned(study + cues)).map(warning => "{warning.line_number}: {warning.message}")
+  warnings(planned(office + cues)).map(warning => "{warning.line_number}: {warning.message}")
 }
 
 test "a move that just fits isn't reported" {

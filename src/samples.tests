@@ -41,6 +41,33 @@ pub const slow_tea = """
   cue 30 Bob: It's a long story.
   """
 
+// Space makes a clean walk of One, and a step up earns a note.
+pub const knock = "title Act 1\n|...\nrole Ann at A1\npassage One\ncue 1 (A knock)\n"
+
+// A set and a cast, to which a test adds its cues.
+pub const study = """
+  title Study
+  |#....
+  |..T..
+  |.....
+  role Ann at A2
+  role Ben at E1
+
+  """
+
+pub const two_passages = study + """
+  passage Arrival
+  cue 2 Ben: Come in.
+    move Ann to B2
+    move Ben to E3
+  cue 1 Ann: Thank you.
+  passage Parting
+  cue 1 (A bell rings)
+    move Ann to B3
+  """
+
+pub const sample_scene: Str = embed "../scenes/the-will.txt"
+
 pub fn at(name: Str) -> Square { Square.from_name(name) else panic("that isn't a square") }
 
 pub fn planned(text: Str) -> Plan { Plan.of(scene_file.read(text)) }

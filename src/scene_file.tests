@@ -1,5 +1,5 @@
 import random
-import ./samples { at }
+import ./samples { at, knock }
 
 // Returns what's wrong with a file, after the number of its line.
 fn mistake_in(text: Str) -> Text {
@@ -170,14 +170,13 @@ test "any name may hold the words that join a name to a square" {
     == [(0, "A1"), (none, "C1")]
 }
 
-const act_one = "title Act 1\n|...\nrole Ann at A1\npassage One\ncue 1 (A knock)\n"
 const one_title = "a scene has one title line, before any passage or cue"
 
 test "a second title line is refused, and so is one that follows a passage or a cue" {
-  untitled = act_one.replace("title Act 1\n", "")
-  expect mistake_in(act_one + "title Act 2\npassage Two\ncue 1 (A bell)") == "6: {one_title}"
-  expect mistake_in(act_one + "title and he knows it.") == "6: {one_title}"
-  expect mistake_in(act_one.replace("|...", "title\n|...")) == "2: {one_title}"
+  untitled = knock.replace("title Act 1\n", "")
+  expect mistake_in(knock + "title Act 2\npassage Two\ncue 1 (A bell)") == "6: {one_title}"
+  expect mistake_in(knock + "title and he knows it.") == "6: {one_title}"
+  expect mistake_in(knock.replace("|...", "title\n|...")) == "2: {one_title}"
   expect mistake_in(untitled + "title Act 1") == "5: {one_title}"
   expect read(untitled.replace("passage", "title Act 1\npassage")).heading() == "Act 1"
 }
@@ -206,7 +205,7 @@ test "wherever title lines are put, a scene has the title of its only one, or is
   }
 }
 
-const ann_and_bob = act_one.replace("passage", "role Bob at C1\npassage")
+const ann_and_bob = knock.replace("passage", "role Bob at C1\npassage")
 const unclosed = "close the parenthesis, like this: cue 2 (A knock)"
 
 test "a stage direction that leaves a parenthesis open is refused" {

@@ -6,7 +6,7 @@ import server/scenarios {
   HostProcess, main_host, read_file_bytes, run_command, start_command, wait, write_file,
 }
 import ./main
-import ./samples { checklist, slow_tea, tea }
+import ./samples { checklist, knock, slow_tea, tea }
 
 const up = "\x1b[A"
 const down = "\x1b[B"
@@ -15,9 +15,10 @@ const right = "\x1b[C"
 // From the list, this walks both passages cleanly off book.
 const learn_it_all = "hh\r{right}{right}\r{down}\r"
 
-fn at_home(evenings: fn()) {
+// Her home folder has just this scene, in scene.txt.
+fn at_home(scene: Str, evenings: fn()) {
   scenarios.run(main.main, autostart: false, settings: ["HOME=/here"], () => {
-    write_file("tea.txt", tea)
+    write_file("scene.txt", scene)
     evenings()
   })
 }
@@ -32,7 +33,7 @@ fn press(program: HostProcess, keys: Str) -> Text {
 }
 
 // Opens a scene, takes a part, and types these keys at the list.
-fn sit(keys: Str = "", file: Str = "tea.txt", role: Size = 0) -> HostProcess {
+fn sit(keys: Str = "", file: Str = "scene.txt", role: Size = 0) -> HostProcess {
   program = start_command(file, has_terminal: true)
   wait(100ms)
   _ = press(program, down.repeat(role) + "\r" + keys)
@@ -47,7 +48,7 @@ fn quit(program: HostProcess) -> List<Text> {
 }
 
 // The list as a new sitting shows it.
-fn reopened(file: Str = "tea.txt", role: Size = 0) -> List<Text> {
+fn reopened(file: Str = "scene.txt", role: Size = 0) -> List<Text> {
   program = sit(file: file, role: role)
   rows = checklist(press(program, ""))
   _ = quit(program)
@@ -58,7 +59,7 @@ const both_learned: List<Text> = ["[ ] One: learned in 1 walk", "[ ] Two: learne
 const neither_walked: List<Text> = ["[x] One: not walked yet", "[x] Two: not walked yet"]
 
 test "the next sitting carries on from where she left off, in her part only" with scenarios {
-  at_home(() => {
+  at_home(tea, () => {
     expect reopened() == neither_walked
     summary: List<Text> = ["One: learned in 2 walks", "Two: ready to try off book, after 1 walk"]
     expect quit(sit("\r{right}{right}\r{down}\r{right}{right}")) == summary
@@ -67,7 +68,7 @@ test "the next sitting carries on from where she left off, in her part only" wit
     next = sit()
     expect press(next, "\r").contains("Off book") and quit(next) == summary
 
-    as_bob = start_command("tea.txt", has_terminal: true)
+    as_bob = start_command("scene.txt", has_terminal: true)
     expect checklist(press(as_bob, down + "\r")) == neither_walked
     expect quit(as_bob) == []
   })
@@ -75,7 +76,7 @@ test "the next sitting carries on from where she left off, in her part only" wit
 
 test "a note that's on the screen is remembered, however the sitting ends" with scenarios {
   signal: unix.SignalKind = each(:kill, :term, :hup)
-  at_home(() => {
+  at_home(tea, () => {
     program = sit(learn_it_all)
     list = press(program, "p")
     expect checklist(list) == both_learned and press(program, "\r") == list
@@ -90,7 +91,7 @@ test "a note that's on the screen is remembered, however the sitting ends" with 
 }
 
 test "a passage that's set aside stays so until she walks it" with scenarios {
-  at_home(() => {
+  at_home(tea, () => {
     expect quit(sit("a{down} \rx")) == ["One: not walked yet", "Two: set aside"]
     expect reopened() == ["[x] One: not walked yet", "[ ] Two: set aside"]
     expect quit(sit("a{down} \r{down}"))[1] == "Two: ready to try off book, after 1 walk"
@@ -98,14 +99,14 @@ test "a passage that's set aside stays so until she walks it" with scenarios {
 }
 
 test "a passage that the director changes is due again, until it's put back" with scenarios {
-  at_home(() => {
+  at_home(tea, () => {
     _ = quit(sit(learn_it_all))
-    write_file("tea.txt", tea.replace("Ann to C1", "Ann to B2"))
+    write_file("scene.txt", tea.replace("Ann to C1", "Ann to B2"))
     expect reopened() == ["[x] One: changed by the director", "[x] Two: changed by the director"]
-    write_file("tea.txt", tea)
+    write_file("scene.txt", tea)
     expect reopened() == both_learned
 
-    write_file("tea.txt", tea.replace("cue 1", "cue 2"))
+    write_file("scene.txt", tea.replace("cue 1", "cue 2"))
     expect reopened() == [both_learned[0], "[x] Two: changed by the director"]
     expect quit(sit("\r{down} "))
       == ["One: learned in 1 walk", "Two: ready to try off book, after 1 walk"]
@@ -118,7 +119,7 @@ test "drafts with one title share their standings, and keep each other's passage
     .replace("role Ann at A1\nrole Bob at D2", "role Bob at D2\nrole Ann at A1")
     .replace("Sit.", "Do sit.\nmove Bob to D1")
     .replace("passage One", "passage Dawn\ncue 1 (Birds)\npassage One")
-  at_home(() => {
+  at_home(tea, () => {
     _ = quit(sit(learn_it_all))
     write_file("new.txt", draft)
     expect reopened("new.txt", role: 1) == ["[x] Dawn: not walked yet"] + both_learned
@@ -137,25 +138,24 @@ test "drafts with one title share their standings, and keep each other's passage
 
 test "a scene with no title is known by its file's name, without folders" with scenarios {
   untitled = tea.replace("title Tea", each("", "title"))
-  at_home(() => {
-    for file in ["tea.txt", "drafts/TEA.txt", "other.txt"] { write_file(file, untitled) }
+  at_home(untitled, () => {
+    for file in ["drafts/SCENE.txt", "other.txt"] { write_file(file, untitled) }
     _ = quit(sit(learn_it_all))
-    expect reopened("drafts/TEA.txt") == both_learned and reopened("other.txt") == neither_walked
-    write_file("tea.txt", tea.replace("Tea", "Untitled scene"))
+    expect reopened("drafts/SCENE.txt") == both_learned and reopened("other.txt") == neither_walked
+    write_file("scene.txt", tea.replace("Tea", "Untitled scene"))
     expect reopened() == neither_walked
   })
 }
 
 test "the second of two passages with one title has its own standing" with scenarios {
-  at_home(() => {
-    write_file("tea.txt", tea.replace("Two", "One"))
+  at_home(tea.replace("Two", "One"), () => {
     _ = quit(sit(" hh\r{down}"))
     expect reopened() == ["[x] One: not walked yet", "[ ] One: learned in 1 walk"]
   })
 }
 
 test "a note that she earns in a hold is saved with no key pressed" with scenarios {
-  at_home(() => {
+  at_home(tea, () => {
     program = sit("\r\r")
     wait(1s)
     program.signal(:kill)
@@ -164,8 +164,7 @@ test "a note that she earns in a hold is saved with no key pressed" with scenari
 }
 
 test "a walk that she skips through is printed when she quits" with scenarios {
-  at_home(() => {
-    write_file("tea.txt", slow_tea)
+  at_home(slow_tea, () => {
     expect quit(sit("\rn{right}{right}nn\r")) == [
       "One: ready to try off book, after 1 walk",
       "Two: not walked yet",
@@ -175,8 +174,7 @@ test "a walk that she skips through is printed when she quits" with scenarios {
 }
 
 test "a walk that a skip ends is saved at once" with scenarios {
-  at_home(() => {
-    write_file("tea.txt", slow_tea)
+  at_home(slow_tea, () => {
     program = sit("a{down}{down} \r")
     expect press(program, "n").contains("A clean walk · 1 of 1 mark met")
     program.signal(:kill)
@@ -185,8 +183,7 @@ test "a walk that a skip ends is saved at once" with scenarios {
 }
 
 test "a note that she earns in a skip is saved at once" with scenarios {
-  at_home(() => {
-    write_file("tea.txt", slow_tea)
+  at_home(slow_tea, () => {
     program = sit("\r{right}")
     expect press(program, "n").contains("Cue 3 of 5")
     program.signal(:kill)
@@ -197,14 +194,14 @@ test "a note that she earns in a skip is saved at once" with scenarios {
 const not_saving = "Progress isn't being saved"
 
 fn record_path() -> Text {
-  paths = main_host().edit_disk(disk => disk.files.keys()).filter(path => path != "tea.txt")
+  paths = main_host().edit_disk(disk => disk.files.keys()).filter(path => path != "scene.txt")
   expect paths.size == 1 and paths[0].starts_with(".walk-your-part/tea-")
   paths[0]
 }
 
 test "a damaged or unreadable record is named and left alone, and nothing is drawn" with scenarios {
   is_cut = each(true, false)
-  at_home(() => {
+  at_home(tea, () => {
     _ = quit(sit(learn_it_all))
     path = record_path()
     var contents = read_file_bytes(path) else panic("it was saved")
@@ -215,33 +212,33 @@ test "a damaged or unreadable record is named and left alone, and nothing is dra
       main_host().edit_disk(disk => disk.denied = [path, "/here/{path}"])
     }
 
-    result = run_command("tea.txt", has_terminal: true)
+    result = run_command("scene.txt", has_terminal: true)
     said = result.stdout + result.stderr
     expect result.exit_code == 1 and said.contains(path) and not said.contains("\x1b[?1049h")
     expect record_path() == path and read_file_bytes(path) == contents
-    write_file("tea.txt", tea.replace("Tea", "Supper"))
+    write_file("scene.txt", tea.replace("Tea", "Supper"))
     expect reopened() == neither_walked
   })
 }
 
 test "with no home folder she can practise, and is told that nothing is saved" with scenarios {
-  home = each("OTHER=1", "HOME=", "HOME=/nowhere", "HOME=/here/tea.txt")
+  home = each("OTHER=1", "HOME=", "HOME=/nowhere", "HOME=/here/scene.txt")
   scenarios.run(main.main, autostart: false, settings: [home], () => {
-    write_file("tea.txt", tea)
+    write_file("scene.txt", tea)
     program = sit()
     for keys in ["", "hh\r", right + right, "\r{down}\r", "p"] {
       expect press(program, keys).contains(not_saving)
     }
 
     expect quit(program) == ["One: learned in 1 walk", "Two: learned in 1 walk", not_saving]
-    expect main_host().edit_disk(disk => disk.files.keys()) == ["tea.txt"]
+    expect main_host().edit_disk(disk => disk.files.keys()) == ["scene.txt"]
   })
 }
 
 test "she's told that saving failed until it succeeds, and then nothing is lost" with scenarios {
   (keys, two) =
     each(("\r{down}", both_learned[1]), ("p", neither_walked[1]), ("", neither_walked[1]))
-  at_home(() => {
+  at_home(tea, () => {
     program = sit()
     main_host().edit_disk(disk => disk.free_bytes = 0)
     expect press(program, "hh\r{right}{right}").contains(not_saving)
@@ -254,7 +251,7 @@ test "she's told that saving failed until it succeeds, and then nothing is lost"
 
 test "whichever step of a save fails, the walk is counted once" with scenarios {
   step = each(0..16)
-  at_home(() => {
+  at_home(tea, () => {
     program = sit("hh\r{right}")
     main_host().edit_disk(disk => disk.failing_changes = [step])
     has_failed = press(program, right).contains(not_saving)
@@ -269,7 +266,7 @@ test "whichever step of a save fails, the walk is counted once" with scenarios {
 
 test "a kill or a power cut during a save leaves the old standing or the new" with scenarios {
   (is_power_cut, delay) = (each(true, false), each(0..8))
-  at_home(() => {
+  at_home(tea, () => {
     program = sit(learn_it_all + "p \r")
     main_host().set_disk_fault(:slow(1s))
     program.type_text(up)
@@ -286,7 +283,7 @@ test "a kill or a power cut during a save leaves the old standing or the new" wi
 }
 
 test "two sittings at once keep each other's work, and both of their walks count" with scenarios {
-  at_home(() => {
+  at_home(tea, () => {
     (first, second, as_bob) = (sit("hh\r{right}"), sit("hh\r{right}"), sit("\r", role: 1))
     main_host().set_disk_fault(:slow(20ms))
     first.type_text(right)
@@ -305,7 +302,7 @@ test "two sittings at once keep each other's work, and both of their walks count
 }
 
 test "the list doesn't call a passage learned after a note in another sitting" with scenarios {
-  at_home(() => {
+  at_home(tea, () => {
     first = sit(learn_it_all)
     _ = quit(sit(" \r{up}"))
     expect checklist(press(first, "p"))[0] == "[x] One: needs more practice, after 2 walks"
@@ -313,7 +310,7 @@ test "the list doesn't call a passage learned after a note in another sitting" w
 }
 
 test "a record that's lost during a sitting is put back, but a damaged one is left" with scenarios {
-  at_home(() => {
+  at_home(tea, () => {
     _ = quit(sit(learn_it_all))
     (path, first) = (record_path(), sit())
     scenarios.remove_file(path)
@@ -326,9 +323,6 @@ test "a record that's lost during a sitting is put back, but a damaged one is le
     expect scenarios.read_file(path) == "oops"
   })
 }
-
-// Space makes a clean walk of One, and a step up earns a note.
-const knock = "title Act 1\n|...\nrole Ann at A1\npassage One\ncue 1 (A knock)"
 
 // From the list, these start One, off book or with help.
 const off_book = "hh\r"
@@ -365,8 +359,7 @@ test "between a late walk and one that it hadn't seen, the lower standing wins" 
     (" ", "", "learned in 1 walk"),
     (up, off_book + " ", "needs more practice, after 2 walks"),
   )
-  at_home(() => {
-    write_file("tea.txt", knock)
+  at_home(knock, () => {
     first = sit(off_book)
     press_unsaved(first, late)
     _ = quit(sit(other))
@@ -376,8 +369,7 @@ test "between a late walk and one that it hadn't seen, the lower standing wins" 
 }
 
 test "the list has the lower standing, and she can then earn another" with scenarios {
-  at_home(() => {
-    write_file("tea.txt", knock)
+  at_home(knock, () => {
     first = sit(off_book)
     press_unsaved(first, " ")
     _ = quit(sit(with_help + up))
@@ -388,8 +380,7 @@ test "the list has the lower standing, and she can then earn another" with scena
 }
 
 test "a walk that's saved at once gives the standing, whatever she hadn't seen" with scenarios {
-  at_home(() => {
-    write_file("tea.txt", knock)
+  at_home(knock, () => {
     first = sit(off_book)
     _ = quit(sit(with_help + up))
     _ = press(first, " ")
@@ -407,8 +398,7 @@ table Deed | keys: Str | standing: Str {
 
 test "of any two walks that could each be the latest, the lower standing wins" with scenarios {
   (late, other, is_other_late) = (each(Deed.all), each(Deed.all), each(false, true))
-  at_home(() => {
-    write_file("tea.txt", knock)
+  at_home(knock, () => {
     (first, second) = (sit(off_book), sit(off_book))
     press_unsaved(first, late.keys)
     if is_other_late { press_unsaved(second, other.keys) } else { _ = press(second, other.keys) }
@@ -422,9 +412,12 @@ data Walked { sitting: Int, draft: Text, deed: Deed, is_saved: Bool = false }
 test "however sittings save, learned means a clean latest walk off book" (seed: u64)
     with scenarios {
   var rng = random.new(seed), walks = List<Walked>()
-  drafts: List<Text> = ["tea.txt", "tea.txt", if rng.below(2) == 0 { "tea.txt" } else { "new.txt" }]
-  at_home(() => {
-    write_file("tea.txt", knock)
+  drafts: List<Text> = [
+    "scene.txt",
+    "scene.txt",
+    if rng.below(2) == 0 { "scene.txt" } else { "new.txt" },
+  ]
+  at_home(knock, () => {
     write_file("new.txt", knock.replace("cue 1 ", "cue 1 Ann: "))
     programs = drafts.map(draft => sit(off_book, draft))
     for _ in 0..12 {
@@ -462,7 +455,7 @@ test "however sittings save, learned means a clean latest walk off book" (seed: 
 
 test "only a walk of the same passage and part can lower a late one" with scenarios {
   (keys, role) = each((" \r{up}", 0), ("\r{up}{up}", 1), ("\rx", 0))
-  at_home(() => {
+  at_home(tea, () => {
     first = sit("hh\r{right}")
     press_unsaved(first, right)
     _ = quit(sit(keys, role: role))
@@ -471,8 +464,7 @@ test "only a walk of the same passage and part can lower a late one" with scenar
 }
 
 test "a late walk isn't lowered by her own, or by one that the sitting had seen" with scenarios {
-  at_home(() => {
-    write_file("tea.txt", knock)
+  at_home(knock, () => {
     _ = quit(sit(with_help + up))
     first = sit(off_book)
     press_unsaved(first, "{up}\r ")
@@ -486,8 +478,7 @@ test "a late walk isn't lowered by her own, or by one that the sitting had seen"
 }
 
 test "a walk that's saved at once gives the standing, with a late one before it" with scenarios {
-  at_home(() => {
-    write_file("tea.txt", knock)
+  at_home(knock, () => {
     first = sit(off_book)
     press_unsaved(first, "{up}\r")
     _ = quit(sit(with_help + up))
@@ -499,8 +490,7 @@ test "a walk that's saved at once gives the standing, with a late one before it"
 test "a late walk is lowered by one of its own draft, though another's came after" with scenarios {
   (keys, standing) =
     each(("", "learned in 1 walk"), (with_help + up, "needs more practice, after 1 walk"))
-  at_home(() => {
-    write_file("tea.txt", knock)
+  at_home(knock, () => {
     write_file("new.txt", knock.replace("cue 1", "cue 2"))
     first = sit(off_book)
     press_unsaved(first, " ")
@@ -511,7 +501,7 @@ test "a late walk is lowered by one of its own draft, though another's came afte
 }
 
 test "a walk that's put back in a new record is a late one" with scenarios {
-  at_home(() => {
+  at_home(tea, () => {
     first = sit(learn_it_all)
     scenarios.remove_file(record_path())
     _ = quit(sit(with_help + up))
@@ -521,8 +511,7 @@ test "a walk that's put back in a new record is a late one" with scenarios {
 
 test "setting a passage aside isn't a walk, however late it's saved" with scenarios {
   (keys, standing) = each((with_help + up, "set aside"), (off_book + " ", "learned in 1 walk"))
-  at_home(() => {
-    write_file("tea.txt", knock)
+  at_home(knock, () => {
     first = sit(off_book)
     press_unsaved(first, "x")
     _ = quit(sit(keys))
@@ -531,8 +520,7 @@ test "setting a passage aside isn't a walk, however late it's saved" with scenar
 }
 
 test "a sitting that still can't save takes in a later note" with scenarios {
-  at_home(() => {
-    write_file("tea.txt", knock)
+  at_home(knock, () => {
     first = sit(off_book)
     _ = press_with(:full, first, " ")
     _ = quit(sit(with_help + up))
@@ -543,27 +531,25 @@ test "a sitting that still can't save takes in a later note" with scenarios {
 }
 
 test "a second title is refused, and her standings are there once it's taken out" with scenarios {
-  at_home(() => {
-    write_file("tea.txt", knock)
+  at_home(knock, () => {
     _ = quit(sit(off_book + " "))
-    write_file("tea.txt", knock + "\ntitle Act 2\npassage Two\ncue 1 (A bell)")
-    result = run_command("tea.txt")
+    write_file("scene.txt", knock + "title Act 2\npassage Two\ncue 1 (A bell)")
+    result = run_command("scene.txt")
     expect result.exit_code == 1
     expect result.stderr
       == "walk-your-part: line 6: a scene has one title line, before any passage or cue\n"
-    write_file("tea.txt", knock + "\npassage Two\ncue 1 (A bell)")
+    write_file("scene.txt", knock + "passage Two\ncue 1 (A bell)")
     expect reopened() == ["[ ] One: learned in 1 walk", "[x] Two: not walked yet"]
   })
 }
 
 test "a scene with an empty title line is the same untitled scene as without it" with scenarios {
-  at_home(() => {
-    write_file("tea.txt", knock.replace("title Act 1", "title"))
+  at_home(knock.replace("title Act 1", "title"), () => {
     program = sit()
     expect press(program, "").starts_with("Untitled scene")
     expect press(program, off_book + " ").starts_with("Untitled scene")
     _ = quit(program)
-    write_file("tea.txt", knock.replace("title Act 1\n", ""))
+    write_file("scene.txt", knock.replace("title Act 1\n", ""))
     expect reopened() == ["[ ] One: learned in 1 walk"]
   })
 }

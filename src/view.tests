@@ -1,17 +1,7 @@
 // A Session runs the view with no terminal.
 import random
 import ./model { Rehearsal, Script }
-import ./samples { checklist, planned, slow_tea, tea }
-
-const study = """
-  title Study
-  |#....
-  |..T..
-  |.....
-  role Ann at A2
-  role Ben at E1
-
-  """
+import ./samples { checklist, planned, sample_scene, slow_tea, study, tea, two_passages }
 
 // The program, at 80 by 24.
 type Sitting {
@@ -122,17 +112,6 @@ test "a long move is shown among the other warnings, whoever makes it" {
   var sitting = Sitting(study + cues)
   expect sitting.scroll_through(expected) == expected
 }
-
-const two_passages = study + """
-  passage Arrival
-  cue 2 Ben: Come in.
-    move Ann to B2
-    move Ben to E3
-  cue 1 Ann: Thank you.
-  passage Parting
-  cue 1 (A bell rings)
-    move Ann to B3
-  """
 
 test "each key is a step, for her and for the others" {
   var sitting = Sitting(two_passages)
@@ -452,8 +431,6 @@ test "if no way avoids someone, she's shown the shortest" {
   screen = sitting.press("\r" + begin)
   expect screen.contains("1 YOU • Bob") and screen.contains("next: →") and screen.count("•") == 2
 }
-
-const sample_scene: Str = embed "../scenes/the-will.txt"
 
 test "whichever part she takes, pressing the keys that she's shown earns no notes" {
   var sitting = Sitting(sample_scene)

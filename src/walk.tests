@@ -2,7 +2,7 @@ import random
 import ./model { Script }
 import ./samples { at, planned, walked }
 
-const study = """
+const welcome = """
   |....T
   |.....
   |.....
@@ -16,29 +16,29 @@ const study = """
   """
 
 test "a mark is met whether she's early or just in time" {
-  plan = planned(study)
+  plan = planned(welcome)
   walk = walked(plan, each(">>..", ".>>.", ">.>."))
   expect walk.is_over(plan) and walk.marks_met == 2 and walk.notes.is_empty()
 }
 
 test "a mark that she reaches and leaves before its cue is missed" {
-  walk = walked(planned(study), ">>>")
+  walk = walked(planned(welcome), ">>>")
   expect walk.marks_met == 0
   expect walk.notes == [Note { cue: 0, step: 3, square: at("D1"), faults: [:missed_mark] }]
 }
 
 test "a mark that she reaches a step late is missed, but counts for the next line" {
-  walk = walked(planned(study), "..>>")
+  walk = walked(planned(welcome), "..>>")
   expect walk.marks_met == 1 and walk.notes.map(note => note.cue) == [0]
 }
 
 test "she has to stay on her mark through a line with no move" {
-  walk = walked(planned(study), ">>.v")
+  walk = walked(planned(welcome), ">>.v")
   expect walk.marks_met == 1 and walk.notes.map(note => note.cue) == [1]
 }
 
 test "the others make their moves whatever she does" (steps: [Step; 4]) {
-  plan = planned(study)
+  plan = planned(welcome)
   var walk = Walk(plan, 0, 0)
   for i, step in steps {
     walk.take_step(plan, step)
@@ -47,7 +47,7 @@ test "the others make their moves whatever she does" (steps: [Step; 4]) {
 }
 
 test "a later passage starts from the director's positions" {
-  plan = planned(study + "passage Two\ncue 1 (Dusk)")
+  plan = planned(welcome + "passage Two\ncue 1 (Dusk)")
   expect Walk(plan, 0, 1).figures(plan) == [at("C1"), at("C3")]
 }
 
