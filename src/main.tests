@@ -2,6 +2,7 @@
 import sockets { FakeSignals }
 import system { FakeDisk, FakeEnv, FakeLog, FakeStdin, FakeStdout }
 import unix { FakeTerminal }
+import ./console { begin, right }
 
 const small_scene = "title Study\n|...\nrole Ann at A1\ncue 1 (Dawn)"
 
@@ -30,7 +31,7 @@ test "q quits, and the terminal is put back" {
 test "how each passage went is printed at the end" {
   run_as_written()
   Fs.files["scene.txt"] = copy (small_scene + "\npassage Two\x1b\ncue 1 (Dusk)").bytes
-  Stdin.after(1s, "\r\r\x1b[C")
+  Stdin.after(1s, begin + right)
   Stdin.after(2s, "q")
   expect main() == 0
   expect Stdout.out.ends_with(
@@ -47,7 +48,7 @@ test "Ctrl-C isn't a success" {
 test "no step is taken once the terminal has shrunk, and she can still quit" {
   run_as_written()
   (key, exit_code) = each(("q", 0), ("\x03", 130))
-  Stdin.after(1s, "\r\r")
+  Stdin.after(1s, begin)
   Terminal.after(2s, 40, 12)
   Stdin.after(3s, " ")
   Stdin.after(4s, key)

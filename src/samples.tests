@@ -1,7 +1,7 @@
 // What the tests of several modules share.
 import ./plan { Plan }
 import ./scene_file
-import ./square { Square, Step }
+import ./square { Square, Step, column_name }
 import ./walk { Walk }
 
 pub const tea = """
@@ -87,9 +87,13 @@ table step_for(symbol: Char) -> Step {
   else => :stay
 }
 
-// The rows of the list that begin with a tick or an empty box.
-pub fn checklist(screen: Str) -> List<Text> {
-  screen.lines()
-    .filter(line => line.starts_with("│["))
-    .map(line => copy line.replace("│", "").trim())
+// These roles stand in a row.
+pub fn lined_up(names: [Text]) -> Text {
+  var scene = "|{".".repeat(names.size)}\n".repeat(2)
+  for i, name in names { scene.add("role {name} at {column_name(i)}1\n") }
+  scene
 }
+
+pub const dozen: List<Text> = [
+  "Ann", "Bob", "Cyd", "Dee", "Eve", "Fay", "Gus", "Hal", "Ida", "Mr Pym", "Mrs Pym", "Lee",
+]

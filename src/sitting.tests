@@ -5,12 +5,9 @@ import extra/tui
 import server/scenarios {
   HostProcess, main_host, read_file_bytes, run_command, start_command, wait, write_file,
 }
+import ./console { checklist, down, not_saving, off_book, right, up, with_help }
 import ./main
-import ./samples { checklist, knock, slow_tea, tea }
-
-const up = "\x1b[A"
-const down = "\x1b[B"
-const right = "\x1b[C"
+import ./samples { knock, slow_tea, tea }
 
 // From the list, this walks both passages cleanly off book.
 const learn_it_all = "hh\r{right}{right}\r{down}\r"
@@ -191,8 +188,6 @@ test "a note that she earns in a skip is saved at once" with scenarios {
   })
 }
 
-const not_saving = "Progress isn't being saved"
-
 fn record_path() -> Text {
   paths = main_host().edit_disk(disk => disk.files.keys()).filter(path => path != "scene.txt")
   expect paths.size == 1 and paths[0].starts_with(".walk-your-part/tea-")
@@ -324,10 +319,6 @@ test "a record that's lost during a sitting is put back, but a damaged one is le
   })
 }
 
-// From the list, these start One, off book or with help.
-const off_book = "hh\r"
-const with_help = "\r"
-
 // A full disk can still be read.
 type DiskState = working | full | unreadable
 
@@ -390,9 +381,9 @@ test "a walk that's saved at once gives the standing, whatever she hadn't seen" 
 
 // What she can do in a walk of One that starts off book. Three presses of h count as help.
 table Deed | keys: Str | standing: Str {
-  noted    | "\x1b[A"  | "needs more practice"
+  noted    | up        | "needs more practice"
   helped   | "hhh "    | "ready to try off book"
-  given_up | "\x1b[Ax" | "set aside"
+  given_up | up + "x"  | "set aside"
   off_book | " "       | "learned"
 }
 

@@ -34,7 +34,7 @@ const scrollbar_width = 1
 const max_dots = 30
 
 // How long each step takes while she holds her position, so that she can watch the others move.
-const hold_pace = 200ms
+pub const hold_pace = 200ms
 
 const bold = Style { bold: true }
 const faint = Style { dim: true }

@@ -1,89 +1,26 @@
-// A Session runs the view with no terminal.
 import random
+import ./console {
+  begin, checklist, down, expect_stage, left, missing, not_saving, page_down, page_up, right,
+  skip_key, up,
+}
 import ./model { Rehearsal, Script }
-import ./samples { checklist, planned, sample_scene, slow_tea, study, tea, two_passages }
-
-// The program, at 80 by 24.
-type Sitting {
-  plan: Plan,
-  app: App,
-  session: ui.Session,
-  window: (Size, Size) = (80, 24),
-  is_saving: Bool = true,
-}
-
-fn Sitting.new(scene: Str) -> Sitting {
-  plan = planned(scene)
-  Sitting { app: App.new(plan), plan, session: ui.Session.new((80, 24)) }
-}
-
-fn Sitting.resize(edit self, window: (Size, Size)) {
-  @window = window
-  @session.resize(window)
-}
-
-// Returns the text on the screen after these keys are typed.
-fn Sitting.press(edit self, keys: Str) -> Text {
-  @session.send_keys(keys)
-  @session
-    .render((edit provider) => with ui.View = edit provider {
-      show(@plan, edit @app, @window, @is_saving)
-    })
-    .text()
-}
-
-fn Sitting.wait(edit self, beats: Size) -> Text {
-  for _ in 0..beats {
-    _ = @press("")
-    @session.advance(hold_pace)
-  }
-
-  @press("")
-}
-
-fn Sitting.summary(self) -> List<Text> {
-  passages = @plan.scene.passages
-  List.filled_by(passages.size, i => wording.summary(passages[i], @app.practice.progress[i]))
-}
-
-const up = "\x1b[A"
-const down = "\x1b[B"
-const right = "\x1b[C"
-const left = "\x1b[D"
-const page_up = "\x1b[5~"
-const page_down = "\x1b[6~"
-
-// Takes the selected part, and starts on the passages that are ticked.
-const begin = "\r\r"
-
-// Goes down a list, and returns those of `wanted` that come into view, in the order that they do.
-fn Sitting.scroll_through(edit self, wanted: [Text]) -> List<Text> {
-  var seen = List<Text>(), screen = @press("")
-  for _ in 0..=2 * wanted.size {
-    for line in screen.lines() {
-      if wanted.first_where(text => line.contains(text)) is some(text) { seen.push_unique(text) }
-    }
-
-    screen = @press(down)
-  }
-
-  seen
-}
+import ./preview { Preview }
+import ./samples { dozen, lined_up, sample_scene, slow_tea, study, tea, two_passages }
 
 test "she picks her part beside the opening positions" {
-  var sitting = Sitting(study + "cue 1 (Dawn)")
-  screen = sitting.press("")
+  var preview = Preview(study + "cue 1 (Dawn)")
+  screen = preview.press("")
   expect screen.contains("Study") and screen.contains("Which part is yours?")
   expect screen.contains("2 YOU · ░T░") and screen.contains("· Ben")
-  expect sitting.press(down).contains("2 Ann · ░T░")
+  expect preview.press(down).contains("2 Ann · ░T░")
 }
 
 test "a long move is reported before anything else" {
-  var sitting = Sitting(study + "cue 2 Ann: Well.\nmove Ben to B1")
-  screen = sitting.press("")
+  var preview = Preview(study + "cue 2 Ann: Well.\nmove Ben to B1")
+  screen = preview.press("")
   expect screen.contains("line 7     Too long: Ben needs 3 steps from E1 to B1, and has 2.")
   expect not screen.contains("Which part")
-  expect sitting.press("\r").contains("Which part")
+  expect preview.press("\r").contains("Which part")
 }
 
 test "every long move is shown, in order, however far she has to scroll" {
@@ -96,9 +33,9 @@ test "every long move is shown, in order, however far she has to scroll" {
     expected.push("{place} Too long: Ben needs 3 steps from {from} to {to}, and has 2.")
   }
 
-  var sitting = Sitting(study + cues)
-  expect sitting.press("").contains("Before you start: {count} things")
-  expect sitting.scroll_through(expected) == expected
+  var preview = Preview(study + cues)
+  expect preview.press("").contains("Before you start: {count} things")
+  expect preview.scroll_through(expected) == expected
 }
 
 test "a long move is shown among the other warnings, whoever makes it" {
@@ -109,72 +46,72 @@ test "a long move is shown among the other warnings, whoever makes it" {
     "line 10    Collision: Ann runs into Ben at A3 on step 1.",
   ]
 
-  var sitting = Sitting(study + cues)
-  expect sitting.scroll_through(expected) == expected
+  var preview = Preview(study + cues)
+  expect preview.scroll_through(expected) == expected
 }
 
 test "each key is a step, for her and for the others" {
-  var sitting = Sitting(two_passages)
-  screen = sitting.press(begin)
+  var preview = Preview(two_passages)
+  screen = preview.press(begin)
   expect screen.contains("Ben: Come in.") and screen.contains("○○  2 steps to the cue")
   expect screen.contains("Go to B2")
-  expect sitting.press(right).contains("2  · YOU░T░ · Ben")
+  expect preview.press(right).contains("2  · YOU░T░ · Ben")
 
-  at_cue = sitting.press(" ")
+  at_cue = preview.press(" ")
   expect at_cue.contains("✓ On your mark.") and at_cue.contains("Ann: Thank you.")
   expect at_cue.contains("Stay at B2")
 }
 
 test "she can read on to the end of a long speech, where her cue is" {
   speech = "To be, or not to be, that is the question. ".repeat(7) + "Soft you now!"
-  var sitting = Sitting(study + "cue 9 Ben: {speech}")
-  expect sitting.press(begin).contains("Cue 1 of 1 · Page Down for more")
-  screen = sitting.press(page_down)
+  var preview = Preview(study + "cue 9 Ben: {speech}")
+  expect preview.press(begin).contains("Cue 1 of 1 · Page Down for more")
+  screen = preview.press(page_down)
   expect screen.contains("now!") and screen.contains("9 steps to the cue")
 }
 
 test "she's told of more when only the scrollbar's column makes a speech too long" {
-  var sitting = Sitting(study + "cue 1 Ben: " + List.filled_by(44, i => "w{i}.").join(" "))
-  sitting.resize((78, 24))
-  screen = sitting.press(begin)
+  var preview = Preview(study + "cue 1 Ben: " + List.filled_by(44, i => "w{i}.").join(" "))
+  preview.resize((78, 24))
+  screen = preview.press(begin)
   expect not screen.contains("w43.") and screen.contains("Page Down for more")
 }
 
 test "every word of every line can be read, however long" (first: u8, second: u8, extra: u8) {
   lines = [first, second].map(count => List.filled_by(count + 1, i => "w{i}."))
   cues = lines.map(words => "cue 1 Ben: {words.join(" ")}\n").join("")
-  var sitting = Sitting(study + cues)
-  sitting.resize((50 + extra % 80, 24))
+  var preview = Preview(study + cues)
+  preview.resize((50 + extra % 80, 24))
   for i, words in lines {
-    var seen = "", screen = sitting.press(if i == 0 { begin } else { " " })
+    var seen = "", screen = preview.press(if i == 0 { begin } else { " " })
     expect screen.contains("Page Down for more") == not screen.contains("w{words.size - 1}.")
     while not seen.ends_with(screen) {
       seen.add(screen)
-      screen = sitting.press(page_down)
+      screen = preview.press(page_down)
     }
 
-    expect words.filter(word => not seen.contains(word)) == []
+    expect missing(seen, words) == []
   }
 }
 
 test "the steps to the cue are shown beside a long direction" {
-  var sitting = Sitting(study + "place the tea table at A3\ncue 24 (Dusk)\nmove Ann to A3")
-  screen = sitting.press(begin)
+  var preview = Preview(study + "place the tea table at A3\ncue 24 (Dusk)\nmove Ann to A3")
+  screen = preview.press(begin)
   expect screen.contains("24 steps to the cue") and screen.contains("Go to the tea table (A3)")
 }
 
 test "she always sees when her cue is, where to go and how" (steps: u8, length: u8, extra: u8) {
   place = "far ".repeat(length % 16) + "door"
   count = Int(steps % 40) + 2
-  var sitting = Sitting(study + "place {place} at A3\ncue {count} (Dusk)\nmove Ann to A3")
-  sitting.resize((60 + extra % 40, 24))
+  var preview = Preview(study + "place {place} at A3\ncue {count} (Dusk)\nmove Ann to A3")
+  preview.resize((60 + extra % 40, 24))
   for (key, left_to_go, next) in [(begin, count, "↓"), (down, count - 1, "stand")] {
-    screen = sitting.press(key)
+    screen = preview.press(key)
     expect screen.contains("{left_to_go.with_noun("step", "steps")} to the cue")
     expect not screen.contains("○") or screen.count("○") == left_to_go
     expect screen.contains("Go to") and screen.count("far") == length % 16
     above_keys = screen.cut_text("←↑↓→").0
-    expect ["door", "(A3)", "next:", next].all(word => above_keys.contains(word))
+    expect missing(above_keys, ["door", "(A3)", "next:", next]) == []
   }
 }
 
@@ -186,23 +123,12 @@ fn legend(screen: Str) -> List<Text> {
     .filter(row => not row.is_empty())
 }
 
-// These roles stand in a row.
-fn lined_up(names: [Text]) -> Text {
-  var scene = "|{".".repeat(names.size)}\n".repeat(2)
-  for i, name in names { scene.add("role {name} at {square.column_name(i)}1\n") }
-  scene
-}
-
-const dozen: List<Text> = [
-  "Ann", "Bob", "Cyd", "Dee", "Eve", "Fay", "Gus", "Hal", "Ida", "Mr Pym", "Mrs Pym", "Lee",
-]
-
 test "a legend that's too short for the cast has the speaker, and the numbered figures" {
   // With no move, she has n among her keys, which then take a second row.
   (move, height) = each(("\nmove Ann to A2", 24), ("", 25))
-  var sitting = Sitting(lined_up(dozen) + "cue 2 Lee: Hello" + move)
-  sitting.resize((80, height))
-  expect legend(sitting.press(begin)) == [
+  var preview = Preview(lined_up(dozen) + "cue 2 Lee: Hello" + move)
+  preview.resize((80, height))
+  expect legend(preview.press(begin)) == [
     "YOU Ann",
     "Lee Lee speaks",
     "10  Mr Pym",
@@ -220,8 +146,8 @@ test "a legend that's too short for the cast has the speaker, and the numbered f
 }
 
 test "the legend gives up a row to the keys when n is among them" {
-  var sitting = Sitting(lined_up(dozen) + "cue 2 Lee: Hello")
-  expect legend(sitting.press(begin))[7..10] == ["Eve Eve", "and 4 more", "[ ] your mark"]
+  var preview = Preview(lined_up(dozen) + "cue 2 Lee: Hello")
+  expect legend(preview.press(begin))[7..10] == ["Eve Eve", "and 4 more", "[ ] your mark"]
 }
 
 test "the legend accounts for any cast, at any height and with any help" (seed: u64) {
@@ -238,13 +164,13 @@ test "the legend accounts for any cast, at any height and with any help" (seed: 
 
   for name in names { by_need.push_unique(name) }
 
-  var sitting = Sitting(lined_up(names) + "cue 1 {speaker}: Hello")
-  sitting.resize((80, 20 + rng.below(12)))
-  _ = sitting.press(down.repeat(names.find(you) else panic("she's in the cast")))
+  var preview = Preview(lined_up(names) + "cue 1 {speaker}: Hello")
+  preview.resize((80, 20 + rng.below(12)))
+  _ = preview.press(down.repeat(names.find(you) else panic("she's in the cast")))
 
   // She sees it with each kind of help, and then beside her note for walking off the stage.
   for key in [begin, "h", "h", up] {
-    screen = sitting.press(key)
+    screen = preview.press(key)
     signs = ["your mark", "a way there", "hides the speaker"].filter(sign => screen.contains(sign))
     rows = legend(screen).filter(row => not signs.any(sign => row.ends_with(sign)))
     room = screen.count("││") - signs.size
@@ -261,22 +187,22 @@ test "the legend accounts for any cast, at any height and with any help" (seed: 
 }
 
 test "she can take any part" {
-  var sitting = Sitting(two_passages)
-  expect sitting.press(down + begin).contains("You are Ben")
-  expect sitting.press(down + down + " ").contains("A clean walk · 2 of 2 marks met")
+  var preview = Preview(two_passages)
+  expect preview.press(down + begin).contains("You are Ben")
+  expect preview.press(down + down + " ").contains("A clean walk · 2 of 2 marks met")
 }
 
 test "a missed mark is noted, and its passage comes around again" {
-  var sitting = Sitting(two_passages)
-  expect sitting.press(begin + right + up).contains("✗ Missed your mark, B2.")
-  notes = sitting.press(down)
+  var preview = Preview(two_passages)
+  expect preview.press(begin + right + up).contains("✗ Missed your mark, B2.")
+  notes = preview.press(down)
   expect notes.contains("This passage will come around again · 1 of 2 marks met")
   expect notes.contains("Cue 1, step 2: Missed your mark, B2.")
 
-  expect sitting.press("\r").contains("Parting")
-  expect sitting.press(down + "\r").contains("Arrival, again")
-  _ = sitting.press(right + left + right + "\r" + down + "\r" + right + "  \r")
-  ending = sitting.press(right + "  \r")
+  expect preview.press("\r").contains("Parting")
+  expect preview.press(down + "\r").contains("Arrival, again")
+  _ = preview.press(right + left + right + "\r" + down + "\r" + right + "  \r")
+  ending = preview.press(right + "  \r")
   expect ending.contains("Arrival: learned in 4 walks")
     and ending.contains("Parting: learned in 2 walks")
 }
@@ -290,119 +216,117 @@ test "any one kind of note brings a passage around, however often she has walked
   )
   set = "|.T.\n|...\n|...\nseat the stalls at C5\n"
   cast = "role Ann at B2\nrole Ben at C1\nrole Cy at A2\n"
-  var sitting = Sitting(set + cast + "cue 2 Ben: Well.")
-  _ = sitting.press("\r")
+  var preview = Preview(set + cast + "cue 2 Ben: Well.")
+  _ = preview.press("\r")
   for _ in 0..12 {
-    screen = sitting.press("\r" + keys)
+    screen = preview.press("\r" + keys)
     expect screen.contains("This passage will come around again · {marks_met} of 1 mark met")
     expect screen.contains(note) and screen.count("Cue 1, step") == 1
   }
 
-  expect sitting.press("\r  \r  \r").contains("Opening: learned in 14 walks")
+  expect preview.press("\r  \r  \r").contains("Opening: learned in 14 walks")
 }
 
 test "a collision is shown as it happens, and is in the notes" {
-  var sitting = Sitting(study + "cue 6 (Dusk)")
-  expect sitting.press(begin + up).contains("✗ Walked into the wall at A1.")
-  _ = sitting.press(right + up + right + right + right)
-  screen = sitting.press(down)
+  var preview = Preview(study + "cue 6 (Dusk)")
+  expect preview.press(begin + up).contains("✗ Walked into the wall at A1.")
+  _ = preview.press(right + up + right + right + right)
+  screen = preview.press(down)
   expect screen.contains(">!<")
   expect screen.contains("Cue 1, step 6: Collided with Ben.")
   expect screen.contains("Cue 1, step 6: Missed your mark, A2.")
 }
 
 test "every note is listed, however far she has to scroll" {
-  var sitting = Sitting(study + "cue 12 (Dusk)")
-  _ = sitting.press(begin + up.repeat(12))
+  var preview = Preview(study + "cue 12 (Dusk)")
+  _ = preview.press(begin + up.repeat(12))
   expected = List.filled_by(12, i => "Cue 1, step {i + 1}: Walked into the wall at A1.")
-  expect sitting.scroll_through(expected) == expected
+  expect preview.scroll_through(expected) == expected
 }
 
 // She steps off her mark, and hides Ben from each of these seats.
-fn after_hiding_from(seats: [Text]) -> Sitting {
+fn after_hiding_from(seats: [Text]) -> Preview {
   var scene: Text = study
   for i, seat in seats { scene.add("seat {seat} at E{5 + i}\n") }
-  var sitting = Sitting(scene + "role Cy at D2\ncue 1 Ben: Well.")
-  _ = sitting.press(down + down + begin + right)
-  sitting
+  var preview = Preview(scene + "role Cy at D2\ncue 1 Ben: Well.")
+  _ = preview.press(down + down + begin + right)
+  preview
 }
 
 test "a missed mark is listed after a step that hid the speaker from many seats" {
-  var sitting = after_hiding_from(List.filled_by(12, i => "the middle of row {i + 1}"))
-  expect sitting.press(down.repeat(12)).contains("Cue 1, step 1: Missed your mark, D2.")
+  var preview = after_hiding_from(List.filled_by(12, i => "the middle of row {i + 1}"))
+  expect preview.press(down.repeat(12)).contains("Cue 1, step 1: Missed your mark, D2.")
 }
 
 test "every fault of a step can be read, however many it has" (count: u8, extra: u8) {
   seats = List.filled_by(count % 40, i => "seat_{i}")
-  var sitting = after_hiding_from(seats)
-  sitting.resize((50 + extra % 50, 24))
-  var seen = sitting.press("")
-  for _ in 0..=seats.size { seen.add(sitting.press(down)) }
-  expect seats.filter(seat => not seen.contains("{seat}.")) == [] and seen.contains("D2.")
+  var preview = after_hiding_from(seats)
+  preview.resize((50 + extra % 50, 24))
+  var seen = preview.press("")
+  for _ in 0..=seats.size { seen.add(preview.press(down)) }
+  expect missing(seen, seats.map(seat => "{seat}.") + ["D2."]) == []
 }
 
 test "the sightlines to a speaker are drawn, and stepping into one is noted" {
-  var sitting = Sitting(study + "seat the stalls at E5\ncue 6 Ben: Well.")
-  expect sitting.press(begin + down).contains("3 YOU ·  ·  ·  ×")
-  expect sitting.press(right.repeat(4)).contains("✗ Hid Ben from the stalls.")
+  var preview = Preview(study + "seat the stalls at E5\ncue 6 Ben: Well.")
+  expect preview.press(begin + down).contains("3 YOU ·  ·  ·  ×")
+  expect preview.press(right.repeat(4)).contains("✗ Hid Ben from the stalls.")
 }
 
 // With a wall at A2, Bob is shut in behind a slanting wall.
-fn box_set(second_row: Str) -> Sitting {
+fn box_set(second_row: Str) -> Preview {
   set = "|.#..\n|{second_row}\n|....\n|....\nseat the right aisle at F6\n"
-  Sitting(set + "role Ann at C3\nrole Bob at A1\ncue 2 Bob: Is anyone in?")
+  Preview(set + "role Ann at C3\nrole Bob at A1\ncue 2 Bob: Is anyone in?")
 }
 
 test "she can't hide someone who's behind a slanting wall" {
-  var sitting = box_set("#...")
-  expect sitting.press("").contains("Which part")
-  expect not sitting.press(begin).replace("×  hides the speaker", "").contains("×")
-  expect sitting.press("  ").contains("A clean walk")
+  var preview = box_set("#...")
+  expect preview.press("").contains("Which part")
+  expect not preview.press(begin).replace("×  hides the speaker", "").contains("×")
+  expect preview.press("  ").contains("A clean walk")
 }
 
 test "she can hide someone who's seen past the corner of one wall" {
-  var sitting = box_set(each("....", "T..."))
-  expect sitting.press("").contains("Ann hides the speaker from the right aisle, at C3")
-  notes = sitting.press("\r" + begin + "  ")
-  for step in 1..=2 {
-    expect notes.contains("step {step}: Hid Bob from the right aisle.")
-  }
+  var preview = box_set(each("....", "T..."))
+  expect preview.press("").contains("Ann hides the speaker from the right aisle, at C3")
+  notes = preview.press("\r" + begin + "  ")
+  expect missing(notes, [1, 2].map(step => "step {step}: Hid Bob from the right aisle.")) == []
 }
 
 test "a slanting wall blocks a sightline that meets it at any angle" {
   set = "|..#..\n|.#...\nseat the box at G3\n"
-  var sitting = Sitting(set + "role Ann at D2\nrole Bob at A1\ncue 1 Bob: Hello")
-  expect sitting.press("").contains("Which part")
-  expect sitting.press(begin + " ").contains("A clean walk")
+  var preview = Preview(set + "role Ann at D2\nrole Bob at A1\ncue 1 Bob: Hello")
+  expect preview.press("").contains("Which part")
+  expect preview.press(begin + " ").contains("A clean walk")
 }
 
 test "she can be shown her way, or just her mark, or nothing" {
-  var sitting = Sitting(study + "cue 4 Ben: Well.\nmove Ann to C3")
-  with_route = sitting.press(begin)
+  var preview = Preview(study + "cue 4 Ben: Well.\nmove Ann to C3")
+  with_route = preview.press(begin)
   expect with_route.contains("3  ·  • [ ]") and with_route.contains("Go to C3 · next: →")
 
-  with_mark = sitting.press("h")
+  with_mark = preview.press("h")
   expect with_mark.contains("3  ·  · [ ]") and not with_mark.contains("next:")
 
-  off_book = sitting.press("h")
-  expect not off_book.contains("[ ]") and not off_book.contains("C3")
-  expect sitting.press("h") == with_route
+  with_none = preview.press("h")
+  expect not with_none.contains("[ ]") and not with_none.contains("C3")
+  expect preview.press("h") == with_route
 }
 
 test "the way is found again when she strays, even if it's too late" {
-  var sitting = Sitting(study + "cue 3 Ben: Well.\nmove Ann to B2")
-  expect sitting.press(begin + down).contains("next: ")
-  expect sitting.press(right).contains("next: ↑")
+  var preview = Preview(study + "cue 3 Ben: Well.\nmove Ann to B2")
+  expect preview.press(begin + down).contains("next: ")
+  expect preview.press(right).contains("next: ↑")
 
-  var late = Sitting(study + "cue 2 Ben: Well.\nmove Ann to C3\nmove Ben to E2\ncue 1 (Dusk)")
+  var late = Preview(study + "cue 2 Ben: Well.\nmove Ann to C3\nmove Ben to E2\ncue 1 (Dusk)")
   expect late.press("\r" + begin + "   ").contains("Go to C3 · next: →")
 }
 
 test "after a missed mark she's told to go to it, and to stay only once she's there" {
   cues = "cue 2 Bob: Go\nmove Ann to C1\ncue 3 Bob: Stay"
-  var sitting = Sitting("|.....\n|.....\nrole Ann at A1\nrole Bob at E2\n" + cues)
-  expect sitting.press(begin + "  ").contains("Go to C1")
-  expect sitting.press(right + right).contains("Stay at C1")
+  var preview = Preview("|.....\n|.....\nrole Ann at A1\nrole Bob at E2\n" + cues)
+  expect preview.press(begin + "  ").contains("Go to C1")
+  expect preview.press(right + right).contains("Stay at C1")
 }
 
 // The key that "next:" asks for.
@@ -414,11 +338,11 @@ fn key_shown(screen: Str) -> Text? {
 
 test "once she's late, she's shown a way around someone, and not through him" {
   cast = "role Ann at A1\nrole Bob at C1\n"
-  var sitting = Sitting("|.....\n|.....\n{cast}cue 6 Bob: Well?\nmove Ann to E1")
-  var screen = sitting.press(begin + " ")
+  var preview = Preview("|.....\n|.....\n{cast}cue 6 Bob: Well?\nmove Ann to E1")
+  var screen = preview.press(begin + " ")
   expect screen.count("•") == 5 + 1  // one on each square before her mark, and one in the legend
   for _ in 0..5 {
-    screen = sitting.press(key_shown(screen) else panic("she's shown no way"))
+    screen = preview.press(key_shown(screen) else panic("she's shown no way"))
   }
 
   expect screen.contains("Missed your mark, E1.") and screen.count("Cue 1, step") == 1
@@ -426,115 +350,108 @@ test "once she's late, she's shown a way around someone, and not through him" {
 
 test "if no way avoids someone, she's shown the shortest" {
   cues = "cue 9 (They change places.)\nmove Ann to C1\nmove Bob to A1"
-  var sitting = Sitting("|...\n|#.#\nrole Ann at A1\nrole Bob at C1\n" + cues)
-  expect sitting.press("").contains("Collision: Ann runs into Bob at B1 on step 1.")
-  screen = sitting.press("\r" + begin)
+  var preview = Preview("|...\n|#.#\nrole Ann at A1\nrole Bob at C1\n" + cues)
+  expect preview.press("").contains("Collision: Ann runs into Bob at B1 on step 1.")
+  screen = preview.press("\r" + begin)
   expect screen.contains("1 YOU • Bob") and screen.contains("next: →") and screen.count("•") == 2
 }
 
 test "whichever part she takes, pressing the keys that she's shown earns no notes" {
-  var sitting = Sitting(sample_scene)
-  var screen = sitting.press(down.repeat(each(0..3)) + begin)
+  var preview = Preview(sample_scene)
+  var screen = preview.press(down.repeat(each(0..3)) + begin)
   var by_heart = ""
   for _ in 0..3 {
     while key_shown(screen) is some(key) {
       by_heart.add(key)
-      screen = sitting.press(key)
+      screen = preview.press(key)
     }
 
     expect screen.contains("A clean walk")
     by_heart.add("\r")
-    screen = sitting.press("\r")
+    screen = preview.press("\r")
   }
 
-  expect sitting.press(by_heart).count("learned in 2 walks") == 3
+  expect preview.press(by_heart).count("learned in 2 walks") == 3
 }
 
 test "she's shown when to wait, and then when to go" {
   doorway = "|#.##\n|....\nrole Ann at B1\nrole Ben at D2\n"
-  var sitting = Sitting(doorway + "cue 3 (Dusk)\nmove Ann to B2\nmove Ben to A2")
-  expect sitting.press(begin + " ").contains("next: stand")
-  expect sitting.press(" ").contains("next: ↓")
+  var preview = Preview(doorway + "cue 3 (Dusk)\nmove Ann to B2\nmove Ben to A2")
+  expect preview.press(begin + " ").contains("next: stand")
+  expect preview.press(" ").contains("next: ↓")
 }
 
 test "Enter holds her position as far as the cue, and no farther" {
-  var sitting = Sitting(study + "cue 3 (Dawn)\ncue 5 (Noon)")
-  _ = sitting.press(begin + "\r")
-  expect sitting.wait(1).contains("2 steps to the cue")
-  screen = sitting.wait(9)
+  var preview = Preview(study + "cue 3 (Dawn)\ncue 5 (Noon)")
+  _ = preview.press(begin + "\r")
+  expect preview.wait(1).contains("2 steps to the cue")
+  screen = preview.wait(9)
   expect screen.contains("✓ On your mark.") and screen.contains("5 steps to the cue")
 }
 
 test "a hold lasts to the end of a long line" {
-  var sitting = Sitting(study + "cue 45 (Dawn)\ncue 5 (Noon)")
-  _ = sitting.press(begin + "\r")
-  expect sitting.wait(44).contains(" 1 step to the cue")
-  screen = sitting.wait(9)
+  var preview = Preview(study + "cue 45 (Dawn)\ncue 5 (Noon)")
+  _ = preview.press(begin + "\r")
+  expect preview.wait(44).contains(" 1 step to the cue")
+  screen = preview.wait(9)
   expect screen.contains("✓ On your mark.") and screen.contains("○○○○○  5 steps to the cue")
 }
 
 test "a step of her own ends a hold" {
-  var sitting = Sitting(study + "cue 9 (Dawn)")
-  _ = sitting.press(begin + "\r")
-  _ = sitting.wait(2)
-  _ = sitting.press(down)
-  expect sitting.wait(9).contains("6 steps to the cue")
-}
-
-const skip_key = "n next move"
-
-// Returns those of `phrases` that aren't on the screen.
-fn missing(screen: Str, phrases: [Text]) -> List<Text> {
-  phrases.filter(phrase => not screen.contains(phrase))
+  var preview = Preview(study + "cue 9 (Dawn)")
+  _ = preview.press(begin + "\r")
+  _ = preview.wait(2)
+  _ = preview.press(down)
+  expect preview.wait(9).contains("6 steps to the cue")
 }
 
 test "n skips to her next move, and then to the end of the walk, but no farther" {
-  var sitting = Sitting(slow_tea)
-  screen = sitting.press(begin + "n")
+  var preview = Preview(slow_tea)
+  screen = preview.press(begin + "n")
   expect missing(screen, ["Cue 3 of 5", "○○  2 steps to the cue", "Go to C1"]) == []
   expect_stage(screen, ["YOU • [ ] ·  · ", " ·  · Bob ·  · "])
 
-  notes = sitting.press(right + right + "n")
+  notes = preview.press(right + right + "n")
   expect missing(notes, ["A clean walk · 5 of 5 marks met", "Now try it off book"]) == []
-  expect sitting.press("n") == notes and sitting.press("\r").contains("Bob: Sit.")
-  expect sitting.summary()[0] == "One: ready to try off book, after 1 walk"
+  expect preview.press("n") == notes and preview.press("\r").contains("Bob: Sit.")
+  expect preview.summary()[0] == "One: ready to try off book, after 1 walk"
 }
 
 test "n works from partway through a line, and not on one with a move" {
-  var sitting = Sitting(slow_tea)
-  screen = sitting.press("\rh\r n")
+  var preview = Preview(slow_tea)
+  screen = preview.press("\rh\r n")
   expect missing(screen, ["Cue 3 of 5", "2 steps to the cue", skip_key]) == [skip_key]
-  expect sitting.press("n") == screen
+  expect preview.press("n") == screen
 
-  halfway = sitting.press(right)
+  halfway = preview.press(right)
   expect missing(halfway, ["1  · YOU[ ]", "1 step to the cue"]) == []
-  expect sitting.press("n") == halfway
-  expect missing(sitting.press(right), ["Cue 4 of 5", skip_key]) == []
+  expect preview.press("n") == halfway
+  expect missing(preview.press(right), ["Cue 4 of 5", skip_key]) == []
 }
 
 test "n does nothing on a line whose move she has already made" {
-  var sitting = Sitting(study + "cue 3 (Dawn)\nmove Ann to B2")
-  screen = sitting.press(begin + right)
-  expect not screen.contains(skip_key) and sitting.press("n") == screen
+  var preview = Preview(study + "cue 3 (Dawn)\nmove Ann to B2")
+  screen = preview.press(begin + right)
+  expect not screen.contains(skip_key) and preview.press("n") == screen
 }
 
 test "n does nothing off book, until she turns help on" {
-  var sitting = Sitting(slow_tea)
-  screen = sitting.press("\rhh\r")
+  var preview = Preview(slow_tea)
+  screen = preview.press("\rhh\r")
   expect missing(screen, ["Cue 1 of 5", "3 steps to the cue", skip_key]) == [skip_key]
-  expect sitting.press("n") == screen
-  _ = sitting.press("     " + right + right + "     ")
-  expect sitting.summary()[0] == "One: learned in 1 walk"
+  expect preview.press("n") == screen
+  _ = preview.press("     " + right + right + "     ")
+  expect preview.summary()[0] == "One: learned in 1 walk"
 
-  expect sitting.press("p \rhn").contains("Cue 3 of 5")
-  _ = sitting.press(right + right + "n")
-  expect sitting.summary()[0] == "One: ready to try off book, after 2 walks"
+  expect preview.press("p \rhn").contains("Cue 3 of 5")
+  _ = preview.press(right + right + "n")
+  expect preview.summary()[0] == "One: ready to try off book, after 2 walks"
 }
 
 test "off book, a line with a move looks just like one without, whatever n does" {
   (window, keys) = (each((50, 20), (80, 24), (100, 24)), each("\rhh\r", begin + "hh"))
-  var still = Sitting(study + "cue 3 (Dawn)")
-  var moving = Sitting(study + "cue 3 (Dawn)\nmove Ann to B2")
+  var still = Preview(study + "cue 3 (Dawn)")
+  var moving = Preview(study + "cue 3 (Dawn)\nmove Ann to B2")
   still.resize(window)
   moving.resize(window)
   for key in [keys, "n", "\rn"] { expect still.press(key) == moving.press(key) }
@@ -543,145 +460,145 @@ test "off book, a line with a move looks just like one without, whatever n does"
 }
 
 test "n does nothing outside a walk" {
-  var sitting = Sitting(study + "cue 1 Ann: Well.\nmove Ben to C1")
+  var preview = Preview(study + "cue 1 Ann: Well.\nmove Ben to C1")
   for key in ["", "\r", "\r", "\r  ", "x"] {
-    screen = sitting.press(key)
-    expect not screen.contains(skip_key) and sitting.press("n") == screen
+    screen = preview.press(key)
+    expect not screen.contains(skip_key) and preview.press("n") == screen
   }
 }
 
 test "a skip ends a hold" {
-  var sitting = Sitting(slow_tea)
-  _ = sitting.press(begin + "\r")
-  _ = sitting.wait(each(0, 1))
-  screen = sitting.press("n")
-  expect missing(screen, ["Cue 3 of 5", "2 steps to the cue"]) == [] and sitting.wait(5) == screen
+  var preview = Preview(slow_tea)
+  _ = preview.press(begin + "\r")
+  _ = preview.wait(each(0, 1))
+  screen = preview.press("n")
+  expect missing(screen, ["Cue 3 of 5", "2 steps to the cue"]) == [] and preview.wait(5) == screen
 }
 
 test "n doesn't end a hold on a line with a move" {
-  var sitting = Sitting(study + "cue 9 (Dawn)\nmove Ann to B2")
-  _ = sitting.press(begin + right + "\rn")
-  expect sitting.wait(2).contains("6 steps to the cue")
+  var preview = Preview(study + "cue 9 (Dawn)\nmove Ann to B2")
+  _ = preview.press(begin + right + "\rn")
+  expect preview.wait(2).contains("6 steps to the cue")
 }
 
 test "a note from before a skip stays" {
-  var sitting = Sitting(slow_tea)
-  notes = sitting.press(begin + up + "n" + right + right + "n")
+  var preview = Preview(slow_tea)
+  notes = preview.press(begin + up + "n" + right + right + "n")
   expect notes.contains("This passage will come around again · 5 of 5 marks met")
   expect notes.contains("Cue 1, step 1: Nearly walked off the stage.")
   expect notes.count(", step ") == 1
-  expect sitting.summary()[0] == "One: needs more practice, after 1 walk"
+  expect preview.summary()[0] == "One: needs more practice, after 1 walk"
 }
 
 test "the others make their moves as she skips, in any part" {
-  var sitting = Sitting(slow_tea)
-  expect missing(sitting.press(down + begin + "n"), ["Cue 2 of 5", "Go to C2"]) == []
-  notes = sitting.press(left + left + "n")
+  var preview = Preview(slow_tea)
+  expect missing(preview.press(down + begin + "n"), ["Cue 2 of 5", "Go to C2"]) == []
+  notes = preview.press(left + left + "n")
   expect notes.contains("A clean walk · 5 of 5 marks met")
   expect_stage(notes, [" ·  · Ann ·  · ", " ·  · YOU ·  · "])
 }
 
 test "marks that she skips while she's off them are missed, and the walk counts then" {
-  var sitting = Sitting(slow_tea)
-  screen = sitting.press(begin + right + "n")
+  var preview = Preview(slow_tea)
+  screen = preview.press(begin + right + "n")
   expect missing(screen, ["Cue 3 of 5", "✗ Missed your mark, A1.", "1  · YOU[ ]"]) == []
-  expect sitting.summary()[0] == "One: needs more practice, after 1 walk"
-  expect sitting.press(right + " n").contains("come around again · 3 of 5 marks met")
-  expect sitting.summary()[0] == "One: needs more practice, after 1 walk"
+  expect preview.summary()[0] == "One: needs more practice, after 1 walk"
+  expect preview.press(right + " n").contains("come around again · 3 of 5 marks met")
+  expect preview.summary()[0] == "One: needs more practice, after 1 walk"
 }
 
 test "choosing a note shows its moment" {
-  var sitting = Sitting(two_passages)
-  first = sitting.press(begin + down + " " + right)
+  var preview = Preview(two_passages)
+  first = preview.press(begin + down + " " + right)
   expect first.contains("Ben: Come in.") and first.contains("3 YOU ·  ·  · Ben")
-  second = sitting.press(down)
+  second = preview.press(down)
   expect second.contains("Ann: Thank you.") and second.contains("3  · YOU ·  · Ben")
 }
 
 test "a passage can be set aside as she walks it, or from its notes" {
-  var sitting = Sitting(two_passages)
-  ending = sitting.press(begin + "x x")
+  var preview = Preview(two_passages)
+  ending = preview.press(begin + "x x")
   expect ending.contains("Arrival: set aside") and ending.contains("Parting: set aside")
 }
 
 test "a passage that she has just learned can't be set aside" {
-  var sitting = Sitting(two_passages)
-  clean = sitting.press(begin + right + "  \rx" + right + "  ")
+  var preview = Preview(two_passages)
+  clean = preview.press(begin + right + "  \rx" + right + "  ")
   expect clean.contains("A clean walk") and not clean.contains("set aside")
-  expect sitting.press("x") == clean
+  expect preview.press("x") == clean
 }
 
 test "a clean walk with help comes around, and then starts off book" {
-  var sitting = Sitting(tea)
-  _ = sitting.press("\r")
+  var preview = Preview(tea)
+  _ = preview.press("\r")
   for keys in [right + right, down] {
-    notes = sitting.press("\r" + keys)
+    notes = preview.press("\r" + keys)
     expect notes.contains("Now try it off book") and notes.contains("2 passages to go")
   }
 
-  screen = sitting.press("\r")
+  screen = preview.press("\r")
   expect screen.contains("Off book") and not screen.contains("[ ]") and not screen.contains("•")
-  learned = sitting.press(right + right)
+  learned = preview.press(right + right)
   expect learned.contains("1 passage to go") and not learned.contains("Now try")
-  expect sitting.summary()
+  expect preview.summary()
     == ["One: learned in 2 walks", "Two: ready to try off book, after 1 walk"]
 }
 
 test "a walk isn't off book if she has had help, even before her first step" {
-  var sitting = Sitting(tea)
-  expect sitting.press(begin + "hh" + right + right + "\r").contains("Off book")
-  expect sitting.press("hhh").contains("Off book")
-  _ = sitting.press(down)
-  expect sitting.summary()
+  var preview = Preview(tea)
+  expect preview.press(begin + "hh" + right + right + "\r").contains("Off book")
+  expect preview.press("hhh").contains("Off book")
+  _ = preview.press(down)
+  expect preview.summary()
     == ["One: ready to try off book, after 1 walk", "Two: ready to try off book, after 1 walk"]
 }
 
 test "help in a passage that was ready lasts for that walk only, even after a note" {
-  var sitting = Sitting(study + "cue 2 (Dawn)")
-  expect sitting.press(begin + "  \r").contains("Off book")
-  with_mark = sitting.press(each("hh" + up, up + "hh"))
+  var preview = Preview(study + "cue 2 (Dawn)")
+  expect preview.press(begin + "  \r").contains("Off book")
+  with_mark = preview.press(each("hh" + up, up + "hh"))
   expect with_mark.contains("Stay at A2") and not with_mark.contains("next:")
-  expect sitting.press(" \r").contains("next: stand")
+  expect preview.press(" \r").contains("next: stand")
 }
 
 test "a walk counts from its first note, and only once" {
-  var sitting = Sitting(study + "cue 4 (Dawn)")
-  _ = sitting.press(begin + " ")
-  expect sitting.summary() == ["Opening: not walked yet"]
+  var preview = Preview(study + "cue 4 (Dawn)")
+  _ = preview.press(begin + " ")
+  expect preview.summary() == ["Opening: not walked yet"]
   for _ in 0..3 {
-    expect not sitting.press(up).contains("Opening, again")
-    expect sitting.summary() == ["Opening: needs more practice, after 1 walk"]
+    expect not preview.press(up).contains("Opening, again")
+    expect preview.summary() == ["Opening: needs more practice, after 1 walk"]
   }
 }
 
 test "she practises just the passages that she ticks" {
-  var sitting = Sitting(tea)
-  expect checklist(sitting.press("\r")) == ["[x] One: not walked yet", "[x] Two: not walked yet"]
-  expect checklist(sitting.press("a" + down + " "))
+  var preview = Preview(tea)
+  expect checklist(preview.press("\r")) == ["[x] One: not walked yet", "[x] Two: not walked yet"]
+  expect checklist(preview.press("a" + down + " "))
     == ["[ ] One: not walked yet", "[x] Two: not walked yet"]
-  screen = sitting.press("\r")
+  screen = preview.press("\r")
   expect screen.contains("1  ·  · YOU") and screen.contains("1 passage to go")
-  ending = sitting.press("x")
+  ending = preview.press("x")
   expect ending.contains("One: not walked yet") and ending.contains("Two: set aside")
-  expect checklist(sitting.press("p")) == ["[x] One: not walked yet", "[ ] Two: set aside"]
-  expect checklist(sitting.press(" ")) == ["[ ] One: not walked yet", "[ ] Two: set aside"]
+  expect checklist(preview.press("p")) == ["[x] One: not walked yet", "[ ] Two: set aside"]
+  expect checklist(preview.press(" ")) == ["[ ] One: not walked yet", "[ ] Two: set aside"]
 }
 
 test "a clears every tick or else ticks all, and Enter needs a tick" {
-  var sitting = Sitting(tea)
-  cleared = sitting.press("\r a")
-  expect cleared.count("[ ]") == 2 and sitting.press("\r") == cleared
-  expect sitting.press("a").count("[x]") == 2
+  var preview = Preview(tea)
+  cleared = preview.press("\r a")
+  expect cleared.count("[ ]") == 2 and preview.press("\r") == cleared
+  expect preview.press("a").count("[x]") == 2
 }
 
 test "the list shows her usual help, and h changes it" {
-  var sitting = Sitting(tea)
+  var preview = Preview(tea)
   for (key, level) in [("\r", "full"), ("h", "just your mark"), ("h", "off book")] {
-    expect sitting.press(key).contains("Your usual help: {level}")
+    expect preview.press(key).contains("Your usual help: {level}")
   }
 
-  expect sitting.press("\r" + right + right + "\rhp").contains("Your usual help: full")
-  expect sitting.summary() == ["One: learned in 1 walk", "Two: not walked yet"]
+  expect preview.press("\r" + right + right + "\rhp").contains("Your usual help: full")
+  expect preview.summary() == ["One: learned in 1 walk", "Two: not walked yet"]
 }
 
 test "a learned passage that she leaves or sets aside stays learned, unless she had a note" {
@@ -692,69 +609,67 @@ test "a learned passage that she leaves or sets aside stays learned, unless she 
     (up + "xp", "[ ] One: set aside"),
     ("h" + right + right + "p", "[x] One: ready to try off book, after 2 walks"),
   )
-  var sitting = Sitting(tea)
-  _ = sitting.press("\rhh\r" + right + right + "p \r")
-  expect checklist(sitting.press(keys)) == [listed, "[x] Two: not walked yet"]
+  var preview = Preview(tea)
+  _ = preview.press("\rhh\r" + right + right + "p \r")
+  expect checklist(preview.press(keys)) == [listed, "[x] Two: not walked yet"]
 }
 
 test "going back to the list ends a hold" {
-  var sitting = Sitting(study + "cue 9 (Dawn)")
-  _ = sitting.press(begin + "\rp\r")
-  expect sitting.wait(3).contains("9 steps to the cue")
+  var preview = Preview(study + "cue 9 (Dawn)")
+  _ = preview.press(begin + "\rp\r")
+  expect preview.wait(3).contains("9 steps to the cue")
 }
 
 test "every title and standing in a long list can be read at 50 by 20" (length: u8) {
   titles = List.filled_by(40, i => "far ".repeat((Int(length) + i) % 20) + "part_{i}")
-  var sitting = Sitting(study + titles.map(title => "passage {title}\ncue 1 (Dusk)\n").join(""))
-  sitting.resize((50, 20))
-  first = sitting.press(begin + " \r".repeat(40) + "p")
+  var preview = Preview(study + titles.map(title => "passage {title}\ncue 1 (Dusk)\n").join(""))
+  preview.resize((50, 20))
+  first = preview.press(begin + " \r".repeat(40) + "p")
   var screen = first
   for i in 0..40 {
     below = screen.cut_text("part_{i}:").1 else ""
     expect below.cut('[').0.contains("ready to try off book, after 1 walk")
-    screen = sitting.press(down)
+    screen = preview.press(down)
   }
 
-  for _ in 0..40 { screen = sitting.press(page_up) }
+  for _ in 0..40 { screen = preview.press(page_up) }
   expect screen == first
 }
 
 test "the page keys reach a late passage" {
-  var sitting =
-    Sitting(study + List.filled_by(80, i => "passage P{i + 1}\ncue 1 (Dusk)\n").join(""))
-  _ = sitting.press("\ra")
-  screen = sitting.press(page_down.repeat(5) + " \r")
+  var preview =
+    Preview(study + List.filled_by(80, i => "passage P{i + 1}\ncue 1 (Dusk)\n").join(""))
+  _ = preview.press("\ra")
+  screen = preview.press(page_down.repeat(5) + " \r")
   expect screen.contains(" P80 ") and screen.contains("1 passage to go")
 }
 
 test "every key is named in full, at any width" {
-  var sitting = Sitting(tea)
-  sitting.resize((each(50..=80), 20))
-  list = sitting.press("\r")
-  for phrase in ["space tick", "a clear all", "h help", "enter practise", "q quit", "your mark)"] {
-    expect list.contains(phrase)
-  }
+  var preview = Preview(tea)
+  preview.resize((each(50..=80), 20))
+  list = preview.press("\r")
+  expect missing(list, ["space tick", "a clear all", "your mark)"]) == []
+  expect missing(list, ["h help", "enter practise", "q quit"]) == []
 
-  walking = sitting.press("\r")
-  for phrase in ["space stand", "enter hold", "h less help", "x set aside", "p list", "q quit"] {
-    expect walking.contains(phrase)
-  }
+  walking = preview.press("\r")
+  expect missing(walking, ["space stand", "enter hold"]) == []
+  expect missing(walking, ["h less help", "x set aside", "p list", "q quit"]) == []
 }
 
 test "every key is named in full when n is among them, saving or not" {
-  var sitting = Sitting(slow_tea)
-  sitting.resize((each(50..=92), each(20, 24)))
-  sitting.is_saving = each(true, false)
-  screen = sitting.press(begin)
+  var preview = Preview(slow_tea)
+  preview.resize((each(50..=92), each(20, 24)))
+  preview.is_saving = each(true, false)
+  screen = preview.press(begin)
   expect missing(screen, ["←↑↓→ step", "space stand", "enter hold", skip_key]) == []
   expect missing(screen, ["h less help", "x set aside", "p list", "q quit"]) == []
-  expect screen.contains("Progress isn't being saved") == not sitting.is_saving
+  expect screen.contains(not_saving) == not preview.is_saving
 }
 
 test "every screen has room to say that progress isn't being saved" {
-  var sitting = Sitting(study + "cue 1 Ann: Well.\nmove Ben to C1")
-  sitting.is_saving = false
-  sitting.resize((50, 20))
+  var preview = Preview(study + "cue 1 Ann: Well.\nmove Ben to C1")
+  preview.is_saving = false
+  preview.resize((50, 20))
   for (keys, phrase) in [
     ("", "Too long"),
     ("\r", "Which part"),
@@ -763,8 +678,7 @@ test "every screen has room to say that progress isn't being saved" {
     ("  ", "Now try it off book"),
     ("x", "Opening: set aside"),
   ] {
-    screen = sitting.press(keys)
-    expect [phrase, "Progress isn't being saved", "q quit"].all(each => screen.contains(each))
+    expect missing(preview.press(keys), [phrase, not_saving, "q quit"]) == []
   }
 }
 
@@ -774,52 +688,52 @@ const request = "Make the window at least 50 by 20"
 fn words_on(screen: Str) -> Text { screen.words().list().join(" ") }
 
 test "a window that's too small asks for a larger one, and her keys do nothing there" {
-  var sitting = Sitting(sample_scene)
-  _ = sitting.press(begin + right)
+  var preview = Preview(sample_scene)
+  _ = preview.press(begin + right)
   for size in [(49, 24), (80, 19), (40, 12), (12, 8)] {
-    sitting.resize(size)
+    preview.resize(size)
     for key in ["", up, down, left, right, " ", "\r", "h", "x", "p", "n"] {
-      expect words_on(sitting.press(key)) == "{request} q quits"
+      expect words_on(preview.press(key)) == "{request} q quits"
     }
   }
 
-  sitting.resize((50, 20))
-  screen = sitting.wait(5)
-  expect sitting.app.screen is :walking(walk)
+  preview.resize((50, 20))
+  screen = preview.wait(5)
+  expect preview.app.screen is :walking(walk)
     and walk.square.name() == "C1"
     and walk.notes.is_empty()
-  expect ["1 ███ · YOU", "next:", "3 steps to the cue"].all(phrase => screen.contains(phrase))
+  expect missing(screen, ["1 ███ · YOU", "next:", "3 steps to the cue"]) == []
 }
 
 test "she can't skip while the window is too small" {
-  var sitting = Sitting(slow_tea)
-  screen = sitting.press(begin)
-  sitting.resize((49, 24))
-  _ = sitting.press("n")
-  sitting.resize((80, 24))
-  expect sitting.press("") == screen
+  var preview = Preview(slow_tea)
+  screen = preview.press(begin)
+  preview.resize((49, 24))
+  _ = preview.press("n")
+  preview.resize((80, 24))
+  expect preview.press("") == screen
 }
 
 test "q quits from a window that's too small" {
-  var sitting = Sitting(sample_scene)
-  sitting.resize((40, 12))
-  _ = sitting.press("q")
-  expect sitting.session.has_quit()
+  var preview = Preview(sample_scene)
+  preview.resize((40, 12))
+  _ = preview.press("q")
+  expect preview.session.has_quit()
 }
 
 test "a hold waits while the window is too small" {
-  var sitting = Sitting(study + "cue 9 (Dawn)")
-  _ = sitting.press(begin + "\r")
-  expect sitting.wait(2).contains("7 steps to the cue")
+  var preview = Preview(study + "cue 9 (Dawn)")
+  _ = preview.press(begin + "\r")
+  expect preview.wait(2).contains("7 steps to the cue")
 
   // Its next step falls due just as the window shrinks.
-  sitting.session.advance(hold_pace)
-  sitting.resize((40, 12))
-  _ = sitting.press(down)
-  _ = sitting.wait(20)
-  sitting.resize((80, 24))
-  expect sitting.press("").contains("7 steps to the cue")
-  expect sitting.wait(3).contains("4 steps to the cue")
+  preview.session.advance(hold_pace)
+  preview.resize((40, 12))
+  _ = preview.press(down)
+  _ = preview.wait(20)
+  preview.resize((80, 24))
+  expect preview.press("").contains("7 steps to the cue")
+  expect preview.wait(3).contains("4 steps to the cue")
 }
 
 // Its report, its cast, its speech and her notes on it are all long enough to scroll.
@@ -835,7 +749,7 @@ fn long_winded() -> Text {
 
 test "whatever she does in a small window, she's then just where she was" (seed: u64) {
   set_time_limit(120s)
-  var rng = random.new(seed), steady = Sitting(long_winded()), shrunk = Sitting(long_winded())
+  var rng = random.new(seed), steady = Preview(long_winded()), shrunk = Preview(long_winded())
   keys: List<Text> =
     [up, up, down, down, page_down, left, right] + [" ", "\r", "\r", "x", "h", "p", "a", "\t", "n"]
   large = (50 + rng.below(3) * rng.below(20), 20 + rng.below(3) * rng.below(5))
@@ -863,14 +777,14 @@ test "whatever she does in a small window, she's then just where she was" (seed:
 
 test "no run of keys breaks the screen, at any size" (choices: List<u8>, columns: u8, rows: u8) {
   keys = [up, down, left, right, " ", " ", "\r", "\r", "x", "h", "p", "a", "\t", "n"]
-  var sitting = Sitting(two_passages)
+  var preview = Preview(two_passages)
   least = each((0, 0), (min_columns, min_rows))
-  sitting.resize((least.0 + columns % 100, least.1 + rows % 30))
+  preview.resize((least.0 + columns % 100, least.1 + rows % 30))
   for choice in choices.first_items(40) {
-    _ = sitting.press(keys[choice % keys.size])
-    _ = sitting.wait(choice % 3)
-    if sitting.app.screen is :walking(walk) { expect sitting.app.practice.queue[0] == walk.passage }
-    if sitting.app.screen is :finished { expect sitting.app.practice.queue.is_empty() }
+    _ = preview.press(keys[choice % keys.size])
+    _ = preview.wait(choice % 3)
+    if preview.app.screen is :walking(walk) { expect preview.app.practice.queue[0] == walk.passage }
+    if preview.app.screen is :finished { expect preview.app.practice.queue.is_empty() }
   }
 }
 
@@ -883,16 +797,12 @@ const arrows: List<((Int, Int), Text)> = [
 ]
 
 fn expect_as_modeled(screen: Str, rehearsal: Rehearsal) {
-  for phrase in rehearsal.phrases() { expect screen.contains(phrase) }
+  expect missing(screen, rehearsal.phrases()) == []
   expect screen.contains(skip_key) == rehearsal.can_skip()
   if not rehearsal.is_walking() { return }
   lines = screen.lines()
   expect lines[lines.size - 7].trim_prefix("│").trim_suffix("│").trim() == rehearsal.last_step()
   expect_stage(screen, rehearsal.drawn())
-}
-
-fn expect_stage(screen: Str, rows: [Text]) {
-  for i, row in rows { expect screen.lines()[3 + i].starts_with("│  {i + 1} {row}") }
 }
 
 // The model doesn't draw her way, so this returns the key that takes it away, if it's shown.
@@ -903,15 +813,15 @@ fn hide_way(edit rehearsal: Rehearsal) -> Text {
 }
 
 // Goes back to the list, and changes some ticks, leaving one at least.
-fn choose_again(edit sitting: Sitting, edit rehearsal: Rehearsal, edit rng: random.Rng) {
+fn choose_again(edit preview: Preview, edit rehearsal: Rehearsal, edit rng: random.Rng) {
   var ticks = rehearsal.ticks()
-  rows = checklist(sitting.press("p"))
+  rows = checklist(preview.press("p"))
   expect rows.map(row => row.starts_with("[x]")) == ticks
   expect rows.map(row => copy row[4..]) == rehearsal.summary()
   kept = rng.below(ticks.size)
   for i in 0..ticks.size {
     is_wanted = i == kept or rng.below(2) == 0
-    _ = sitting.press(if is_wanted == ticks[i] { down } else { " " + down })
+    _ = preview.press(if is_wanted == ticks[i] { down } else { " " + down })
     ticks[i] = is_wanted
   }
 
@@ -923,50 +833,50 @@ test "every screen of a random rehearsal agrees with a plain model" (seed: u64) 
   var rng = random.new(seed)
   script = Script.new(edit rng)
   role = rng.below(model.cast.size)
-  var sitting = Sitting(script.text), rehearsal = Rehearsal(script, role)
-  sitting.resize((170, 24))
-  if not script.long_moves.is_empty() { expect sitting.press("").contains("Before you start") }
-  if sitting.app.screen is :report(_) { _ = sitting.press("\r") }
+  var preview = Preview(script.text), rehearsal = Rehearsal(script, role)
+  preview.resize((170, 24))
+  if not script.long_moves.is_empty() { expect preview.press("").contains("Before you start") }
+  if preview.app.screen is :report(_) { _ = preview.press("\r") }
 
   var key = down.repeat(role) + begin
   while not rehearsal.is_finished() {
     rehearsal.start_walk()
-    expect_as_modeled(sitting.press(key + hide_way(edit rehearsal)), rehearsal)
+    expect_as_modeled(preview.press(key + hide_way(edit rehearsal)), rehearsal)
 
     // She mostly keeps to the director's route, so that some walks are clean.
     while rehearsal.is_walking() and rng.below(40) > 0 {
       if rng.below(20) == 0 {
         rehearsal.change_help()
-        expect_as_modeled(sitting.press("h" + hide_way(edit rehearsal)), rehearsal)
+        expect_as_modeled(preview.press("h" + hide_way(edit rehearsal)), rehearsal)
       }
 
       if rng.below(6) == 0 {
-        rehearsal.skip(sitting.plan)
-        expect_as_modeled(sitting.press("n"), rehearsal)
-        expect sitting.summary() == rehearsal.summary()
+        rehearsal.skip(preview.plan)
+        expect_as_modeled(preview.press("n"), rehearsal)
+        expect preview.summary() == rehearsal.summary()
         continue
       }
 
       offset = if rng.below(8) > 0 {
-        rehearsal.planned_step(sitting.plan)
+        rehearsal.planned_step(preview.plan)
       } else {
         arrows[rng.below(5)].0
       }
 
       (_, arrow) = arrows.first_where(each => each.0 == offset) else panic("a leap")
-      rehearsal.take_step(sitting.plan, offset)
-      expect_as_modeled(sitting.press(arrow), rehearsal)
-      expect sitting.summary() == rehearsal.summary()
+      rehearsal.take_step(preview.plan, offset)
+      expect_as_modeled(preview.press(arrow), rehearsal)
+      expect preview.summary() == rehearsal.summary()
     }
 
     if not rehearsal.is_walking() {
       for i, rows in rehearsal.drawn_at_notes() {
-        expect_stage(sitting.press(if i == 0 { "" } else { down }), rows)
+        expect_stage(preview.press(if i == 0 { "" } else { down }), rows)
       }
     }
 
     if rng.below(8) == 0 {
-      choose_again(edit sitting, edit rehearsal, edit rng)
+      choose_again(edit preview, edit rehearsal, edit rng)
       key = "\r"
       continue
     }
@@ -980,6 +890,5 @@ test "every screen of a random rehearsal agrees with a plain model" (seed: u64) 
     if key == "x" { rehearsal.set_aside() }
   }
 
-  ending = sitting.press(key)
-  for outcome in rehearsal.summary() { expect ending.contains("{outcome} ") }
+  expect missing(preview.press(key), rehearsal.summary().map(outcome => "{outcome} ")) == []
 }
