@@ -42,7 +42,7 @@ pub const slow_tea = """
   """
 
 // Space makes a clean walk of One, and a step up earns a note.
-pub const knock = "title Act 1\n|...\nrole Ann at A1\npassage One\ncue 1 (A knock)\n"
+pub const knock = "title Act 1\n|....\nrole Ann at A1\npassage One\ncue 1 (A knock)\n"
 
 // A set and a cast, to which a test adds its cues.
 pub const study = """

@@ -1,4 +1,6 @@
 import random
+import ./console { begin, down, missing }
+import ./preview { Preview }
 import ./samples { at, knock }
 
 // Returns what's wrong with a file, after the number of its line.
@@ -176,7 +178,7 @@ test "a second title line is refused, and so is one that follows a passage or a 
   untitled = knock.replace("title Act 1\n", "")
   expect mistake_in(knock + "title Act 2\npassage Two\ncue 1 (A bell)") == "6: {one_title}"
   expect mistake_in(knock + "title and he knows it.") == "6: {one_title}"
-  expect mistake_in(knock.replace("|...", "title\n|...")) == "2: {one_title}"
+  expect mistake_in(knock.replace("|....", "title\n|....")) == "2: {one_title}"
   expect mistake_in(untitled + "title Act 1") == "5: {one_title}"
   expect read(untitled.replace("passage", "title Act 1\npassage")).heading() == "Act 1"
 }
@@ -245,4 +247,36 @@ test "no cue is read with a parenthesis left open, unless it comes after the spe
 
     lines = lines.flat_map(line => ["(", ")", "Bob:", "x"].map(more => line + more))
   }
+}
+
+test "a stray closing parenthesis is allowed, but not a colon or an open one after it" {
+  cue = read(knock.replace("(A knock)", "(A knock))")).passages[0].cues[0]
+  expect cue.speaker is none and cue.words == "(A knock))"
+  expect mistake_in(knock.replace("(A knock)", "(A knock)) (Ann: off)"))
+    == "5: put the speaker first, like this: cue 4 Nora: (aside) Hello"
+  expect mistake_in(knock.replace("(A knock)", each("(A knock)) (twice", "(A knock)) (Ann: off")))
+    == "5: {unclosed}"
+}
+
+// The screen on which this role starts to walk `knock`, with other places and roles, and a move.
+fn first_screen(cast: Str, move: Str = "", role: Size = 0) -> Text {
+  var preview = Preview(knock.replace("role Ann at A1", cast) + move)
+  preview.press(down.repeat(role) + begin)
+}
+
+test "a role that could start at either of two places starts at the one with the longer name" {
+  screen = first_screen("place door at C1\nplace Arms at door at D1\nrole Man at Arms at door")
+  expect missing(screen, ["You are Man ·", "Stay at Arms at door (D1)"]) == []
+}
+
+test "a move that could be either of two roles' goes to the one with the longer name" {
+  cast = "place door at C1\nplace Bob to door at D1\nrole Ann at A1\nrole Ann to Bob at B1"
+  (role, instruction) = each((0, "Stay at A1"), (1, "Go to door (C1)"))
+  expect first_screen(cast, "move Ann to Bob to door", role).contains(instruction)
+}
+
+test "a place's name wins over a square that's spelled the same" {
+  scene = knock.replace("role", "place B1 at C1\nrole").replace("cue 1", "cue 2")
+  var preview = Preview(scene + "move Ann to B1")
+  expect preview.press(begin).contains("Go to B1 (C1)")
 }

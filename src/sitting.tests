@@ -544,3 +544,40 @@ test "a scene with an empty title line is the same untitled scene as without it"
     expect reopened() == ["[ ] One: learned in 1 walk"]
   })
 }
+
+test "an untitled file is the same scene as one whose title is its name, with the extension"
+    with scenarios {
+  (title, row) = each(("ACT.TXT", "[ ] One: learned in 1 walk"), ("act", "[x] One: not walked yet"))
+  at_home(knock.replace("Act 1", title), () => {
+    write_file("act.txt", knock.replace("title Act 1\n", ""))
+    _ = quit(sit(off_book + " ", "act.txt"))
+    expect reopened() == [row]
+  })
+}
+
+test "of two late walks, only the one whose passage has an unseen walk is lowered" with scenarios {
+  at_home(knock + "passage Two\ncue 1 (A bell)", () => {
+    first = sit(off_book)
+    press_unsaved(first, " \r ")
+    _ = quit(sit(" " + with_help + up))
+    expect quit(first) == ["One: learned in 1 walk", "Two: needs more practice, after 2 walks"]
+  })
+}
+
+test "an x after a late walk is that walk's standing, and the lower one wins" with scenarios {
+  at_home(knock, () => {
+    first = sit(off_book)
+    press_unsaved(first, up + "x")
+    _ = quit(sit(with_help + " "))
+    expect quit(first) == ["One: ready to try off book, after 2 walks"]
+  })
+}
+
+test "a late walk after an x is compared with the standing that the x left" with scenarios {
+  at_home(knock, () => {
+    first = sit(off_book)
+    press_unsaved(first, "xp \r ")
+    _ = quit(sit(with_help + up))
+    expect quit(first) == ["One: set aside"]
+  })
+}

@@ -5,7 +5,7 @@ import ./console {
 }
 import ./model { Rehearsal, Script }
 import ./preview { Preview }
-import ./samples { dozen, lined_up, sample_scene, slow_tea, study, tea, two_passages }
+import ./samples { dozen, knock, lined_up, sample_scene, slow_tea, study, tea, two_passages }
 
 test "she picks her part beside the opening positions" {
   var preview = Preview(study + "cue 1 (Dawn)")
@@ -891,4 +891,43 @@ test "every screen of a random rehearsal agrees with a plain model" (seed: u64) 
   }
 
   expect missing(preview.press(key), rehearsal.summary().map(outcome => "{outcome} ")) == []
+}
+
+// How many rows the names of the keys take, at the foot of a walk or the list.
+fn key_rows(screen: Str) -> Size {
+  screen.lines().count(line => line.contains("space ") or line.contains("q quit"))
+}
+
+test "the keys take a second row when those of a walk with full help don't fit in one" {
+  (move, keys, width) = each(
+    ("", begin, 89),
+    ("", begin + "h", 89),
+    ("", begin + "hh", 76),
+    ("move Ann to B1", begin, 76),
+    ("", "\r", 76),
+  )
+  var preview = Preview(knock + move)
+  preview.resize((width, 24))
+  screen = preview.press(keys)
+  expect key_rows(screen) == 1 and screen.contains(skip_key) == (width == 89)
+  preview.resize((width - 1, 24))
+  expect key_rows(preview.press("")) == 2
+}
+
+test "in a walk h is named for what it changes to, and in the list it's always help" {
+  var preview = Preview(knock)
+  for (key, name) in [(begin, "less help"), ("h", "off book"), ("h", "help"), ("h", "less help")] {
+    expect preview.press(key).contains("h {name}  x set aside")
+  }
+
+  for key in ["p", "h", "h"] { expect preview.press(key).contains("h help  enter practise") }
+}
+
+test "a cue has a dot for each step only if it has 30 at most" {
+  (steps, dots) = each((30, 30), (31, 0))
+  var preview = Preview(knock.replace("cue 1", "cue {steps}"))
+  preview.resize((120, 24))
+  screen = preview.press(begin)
+  expect screen.count("○") == dots and screen.contains("{steps} steps to the cue")
+  expect screen.contains("○  {steps} steps") == (dots > 0)
 }
