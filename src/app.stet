@@ -2,7 +2,7 @@
 import ./help { Help }
 import ./plan { Plan, positions_before }
 import ./practice { Practice, is_just_ticked }
-import ./progress { Outcome, Progress }
+import ./progress { Change, Outcome, Progress }
 import ./report { Warning }
 import ./square { Step }
 import ./walk { Walk }
@@ -107,6 +107,15 @@ pub fn App.open_list(edit self) {
   @is_holding = false
   @selected_passage = 0
   @screen = :choosing(@practice.progress.map(so_far => so_far.standing.is_due))
+}
+
+// Hands over what she has done since the last call, to be saved.
+pub fn App.take_changes(edit self) -> List<Change> {
+  claim result == old @practice.changes and @practice.changes.is_empty()
+  claim @practice.queue == old @practice.queue and @practice.progress == old @practice.progress
+  claim self == App { ..old self, practice: @practice }
+
+  @practice.take_changes()
 }
 
 // Takes the standings from the scene's record, which has other sittings' work too. A list that's on

@@ -1,8 +1,8 @@
 // Which passage comes next. Her choice is walked in order, and what isn't learned comes around.
 import ./progress { Change, Outcome, Progress }
 
-// `queue` has the passages still to walk, with the next one first. `changes` has all that this
-// sitting has done to `progress`, in order.
+// `queue` has the passages still to walk, with the next one first. `changes` has what she has just
+// done to `progress`, in order, until it's taken to be saved.
 pub type Practice {
   pub readonly queue: List<Size>,
   pub readonly progress: List<Progress>,
@@ -17,6 +17,12 @@ pub fn Practice.new(passage_count: Size) -> Practice {
   claim result.progress == List.filled(passage_count, Progress { standing: :unwalked, walks: 0 })
 
   Practice { queue: [], progress: List.filled(passage_count, Progress {}) }
+}
+
+pub fn Practice.take_changes(edit self) -> List<Change> {
+  claim result == old @changes and self == Practice { ..old self, changes: [] }
+
+  replace(edit @changes, [])
 }
 
 pub fn Practice.catch_up(edit self, take saved: List<Progress>) {

@@ -10,18 +10,6 @@ pub table Standing | is_due: Bool | starts_off_book: Bool {
   set_aside        | false        | false
 }
 
-table rank(standing: Standing) -> Int {
-  :unwalked or :changed => 0
-  :troublesome          => 1
-  :ready                => 2
-  :set_aside            => 3
-  :learned              => 4
-}
-
-pub fn Standing.lower(self, other: Standing) -> Standing {
-  if rank(other) < rank(self) { other } else { self }
-}
-
 // How one passage has gone so far.
 pub data Progress { standing: Standing = :unwalked, walks: Size = 0 }
 

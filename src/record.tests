@@ -13,6 +13,13 @@ fn Record.standings(self, text: Str, name: Str = "Ann") -> List<Text> {
   part_of(text, name).map(each => wording.standing(@progress(each)))
 }
 
+// Adds the journal of a new sitting, in which she did just this.
+fn Record.add(edit self, piece: Piece, outcome: Outcome) {
+  var journal = Journal("sitting {@change_counts.size}")
+  journal.log([Change { passage: 0, outcome }], [piece], self)
+  @add_journal(journal, [piece], :saving)
+}
+
 fn all_learned(text: Str) -> Record {
   var record = Record()
   for each in part_of(text, "Ann") { record.add(each, :clean_off_book) }

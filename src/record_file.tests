@@ -1,5 +1,7 @@
 import system { FakeDisk }
 import ./piece { pieces }
+import ./progress { Change }
+import ./record { Journal }
 import ./samples { tea }
 import ./scene_file
 import ./wording
@@ -7,8 +9,11 @@ import ./wording
 with Fs, Disk, FileInfo, FileControl = FakeDisk.new()
 
 fn sample() -> Record {
-  var record = Record()
-  for each in pieces(scene_file.read(tea), 0) { record.add(each, :clean_with_help) }
+  part = pieces(scene_file.read(tea), 0)
+  walks = List.filled_by(part.size, passage => Change { passage, outcome: :clean_with_help })
+  var record = Record(), journal = Journal("Monday")
+  journal.log(walks, part, record)
+  record.add_journal(journal, part, :saving)
   record
 }
 

@@ -3,17 +3,16 @@ import uuid
 import ./app { App }
 import ./piece { Piece, pieces }
 import ./plan { Plan }
-import ./record { Record, Turn }
+import ./record { Journal, Record }
 import ./record_file { RecordFile }
 import ./view
 
 pub type Sitting {
   pub readonly app: App,
   pub readonly is_saving: Bool,
-  id: Text,
   file: RecordFile?,       // none if she has no home folder
-  record: Frozen<Record>,  // as it was last read, with all of this sitting's changes
-  turns: List<Turn> = [],  // those changes
+  record: Frozen<Record>,  // as it was last read, with the whole journal added
+  journal: Journal,
 }
 
 // Fails if there's a record that can't be read.
@@ -28,17 +27,17 @@ pub fn Sitting.open(plan: Plan, take file: RecordFile?) -> Sitting {
   }
 
   id = uuid.v4(Random.bytes(16))
-  Sitting { app: App.new(plan), is_saving, id: "{id}", file, record: Frozen.of(record) }
+  journal = Journal("{id}")
+  Sitting { app: App.new(plan), is_saving, file, record: Frozen.of(record), journal }
 }
 
 // A key's effect is drawn by a later call than the one that handles it, so whatever she sees has
 // been saved already.
 pub fn Sitting.show(edit self, plan: Plan, window: (Size, Size)) {
-  change_count = @app.practice.changes.size
   was_choosing = @app.screen is :choosing(_)
   view.show(plan, edit @app, window, @is_saving)
   has_opened_list = @app.screen is :choosing(_) and not was_choosing
-  if has_opened_list or @app.practice.changes.size > change_count { @sync(plan) }
+  if has_opened_list or not @app.practice.changes.is_empty() { @sync(plan) }
 }
 
 // Saves whatever isn't saved yet, and takes in what other sittings have saved.
@@ -46,42 +45,37 @@ pub fn Sitting.sync(edit self, plan: Plan) {
   if @app.screen is :report(_) | :casting { return }
 
   part = pieces(plan.scene, @app.selected_role)
-  for change in @app.practice.changes[@turns.size..] {
-    @turns.push(Turn { change, seen: @record.walk_counts(part[change.passage]) })
-  }
-
-  @record.edit_value(record => record.add_turns(@id, part, @turns))
-  if @file is some(file) {
-    {
-      @record = Frozen.of(@merged_with(file, part))
-      @is_saving = true
-    } catch _ {
-      @is_saving = false
-    }
-
-    for edit turn in @turns { turn.is_late = true }
-    if not @is_saving { @take_in(file, part) }
-  }
-
+  @journal.log(@app.take_changes(), part, @record)
+  saved = @save(part) catch _ { none }
+  @is_saving = saved is not none
+  @record = Frozen.of(saved else @unsaved_record(part))
   @app.catch_up(part.map(each => @record.progress(each)))
 }
 
-// Returns the record that's on the disk, once it has all of this sitting's changes.
-fn Sitting.merged_with(self, file: RecordFile, part: [Piece]) -> Record {
+// Returns the record that's on the disk, once it has the whole journal, or none if there's no file.
+fn Sitting.save(self, part: [Piece]) -> Record? {
+  file = try @file
+
   // A save that failed may read back and still not be durable, so it's always made again.
   if @is_saving {
     match file.read() {
-      some(found) => if found.change_count(@id) == @turns.size { return found }
-      none => if @record.entries.is_empty() { return Record() }
+      some(found) => if found.has_all_of(@journal) { return found }
+      none => if @record.entries.is_empty() and @journal.is_empty() { return Record() }
     }
   }
 
-  file.update(@record, (edit record) => record.add_turns(@id, part, @turns))
+  file.update(@record, (edit record) => record.add_journal(@journal, part, :saving))
 }
 
 // A record that can't be written may still be read, and have a later walk than any of hers here.
-fn Sitting.take_in(edit self, file: RecordFile, part: [Piece]) {
-  var found = (file.read() catch _ { none }) else return
-  found.add_turns(@id, part, @turns)
-  @record = Frozen.of(found)
+fn Sitting.unsaved_record(self, part: [Piece]) -> Record {
+  found = if @file is some(file) {
+    file.read() catch _ { none }
+  } else {
+    none
+  }
+
+  var record: Record = found else @record
+  record.add_journal(@journal, part, :showing_unsaved)
+  record
 }
