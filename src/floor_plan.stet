@@ -5,13 +5,13 @@ import ./scene { Scene }
 import ./sightline
 import ./square { Square, column_name }
 import ./stage { Tile }
+import ./styles { faint }
 
 const square_width = 3
 
 // The room for the numbers of the rows.
 const margin = 4
 
-const faint = Style { dim: true }
 const role_colors: List<Color> = [:cyan, :magenta, :green, :blue]
 
 // How one square is drawn.

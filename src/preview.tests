@@ -2,6 +2,7 @@
 import extra/term_ui as ui
 import ./app { App }
 import ./console { down }
+import ./keys
 import ./plan { Plan }
 import ./samples { planned }
 import ./view
@@ -26,8 +27,8 @@ pub fn Preview.resize(edit self, window: (Size, Size)) {
 }
 
 // Returns the text on the screen after these keys are typed.
-pub fn Preview.press(edit self, keys: Str) -> Text {
-  @session.send_keys(keys)
+pub fn Preview.press(edit self, typed: Str) -> Text {
+  @session.send_keys(typed)
   @session
     .render((edit provider) => with ui.View = edit provider {
       view.show(@plan, edit @app, @window, @is_saving)
@@ -38,7 +39,7 @@ pub fn Preview.press(edit self, keys: Str) -> Text {
 pub fn Preview.wait(edit self, beats: Size) -> Text {
   for _ in 0..beats {
     _ = @press("")
-    @session.advance(view.hold_pace)
+    @session.advance(keys.hold_pace)
   }
 
   @press("")

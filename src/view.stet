@@ -1,15 +1,16 @@
-// What the screen shows, and what each key does.
+// What the screen shows.
 import extra/term_ui as ui
-import extra/tui { Key, Run, Style }
-import ./app { App, Screen }
+import extra/tui { Run, Style }
+import ./app { App }
 import ./floor_plan { Look, Picture }
 import ./help
+import ./keys
 import ./plan { Plan }
 import ./progress { Progress }
 import ./report { Warning }
 import ./scene { Passage, Scene }
-import ./square { Square, Step }
 import ./staging { Staging }
+import ./styles { bad, bold, faint, good }
 import ./traffic
 import ./walk { Note, Walk }
 import ./wording
@@ -20,10 +21,6 @@ const min_rows = 20
 
 const side_width = 26
 
-// The columns that it takes to name all the keys of a walk in one row, and those that n adds.
-const all_keys_width = 76
-const skip_key_width = "n next move  ".size
-
 // How many rows of a speech are shown at once.
 const line_rows = 3
 
@@ -32,14 +29,6 @@ const scrollbar_width = 1
 
 // A cue with more steps than this isn't given a dot for each.
 const max_dots = 30
-
-// How long each step takes while she holds her position, so that she can watch the others move.
-pub const hold_pace = 200ms
-
-const bold = Style { bold: true }
-const faint = Style { dim: true }
-const good = Style { color: :green }
-const bad = Style { color: :red }
 
 // This runs again after every key or timer, so change the state only inside a handler.
 // `window` is the terminal's columns and rows. `ui.with_size` learns of a new size only after the
@@ -51,7 +40,8 @@ pub fn show(plan: Plan, edit app: App, window: (Size, Size), is_saving: Bool) {
   } else {
     show_screen(plan, edit app, window.0)
     if not is_saving { ui.label(wording.not_saving, style: bad) }
-    show_keys(plan, edit app, window.0)
+    keys.handle(plan, edit app)
+    keys.show_names(plan, app, window.0)
   }
 }
 
@@ -89,86 +79,10 @@ fn show_screen(plan: Plan, edit app: App, columns: Size) {
   }
 }
 
-// The keys in `own_keys` have a row to themselves if the window is too narrow for all of them.
-fn show_keys(plan: Plan, edit app: App, columns: Size) {
-  handle_keys(plan, edit app)
-  can_skip = app.can_skip(plan)
-  var runs = List<Run>()
-  for (key, action) in own_keys(app.screen, can_skip) {
-    runs.append([Run { text: key, style: bold }, Run { text: " {action}  ", style: faint }])
-  }
-
-  width = all_keys_width + if can_skip { skip_key_width } else { 0 }
-  is_stacked = columns < width and not runs.is_empty()
-  if is_stacked { ui.styled_text(runs, wraps: false) }
-  ui.row(() => {
-    if not is_stacked { ui.styled_text(runs, wraps: false) }
-    ui.key_help()
-  })
-}
-
-// The keys that are named before those that `ui.key_help` lists.
-fn own_keys(screen: Screen, can_skip: Bool) -> List<(Text, Text)> {
-  match screen {
-    :walking(_) => [("←↑↓→", "step"), ("space", "stand"), ("enter", "hold")]
-      + if can_skip { [("n", "next move")] } else { [] }
-    :choosing(ticks) => [
-      ("↑↓", "choose"),
-      ("space", "tick"),
-      ("a", if ticks.has(true) { "clear all" } else { "tick all" }),
-    ]
-    :report(_) | :casting | :notes(_) | :finished => []
-  }
-}
-
-fn handle_keys(plan: Plan, edit app: App) {
-  if app.screen is :walking(_) {
-    for step in Step.all {
-      if ui.is_pressed(key_for(step).0) { app.take_step(plan, step) }
-    }
-
-    if ui.is_pressed(:enter) { app.go_on(plan) }
-    if ui.is_pressed(:char('n')) { app.skip(plan) }
-    if app.is_holding and ui.every("hold", hold_pace) { app.keep_holding(plan) }
-    if ui.is_pressed(:char('h'), help: change_of_help(app.help.shown)) { app.change_help() }
-  } else if app.screen is :choosing(_) {
-    if ui.is_pressed(:char(' ')) { app.toggle_tick() }
-    if ui.is_pressed(:char('a')) { app.toggle_all() }
-    if ui.is_pressed(:char('h'), help: "help") { app.change_help() }
-    if ui.is_pressed(:enter, help: "practise") { app.go_on(plan) }
-  } else if app.screen is not :finished {
-    if ui.is_pressed(:enter, help: "go on") { app.go_on(plan) }
-  }
-
-  if app.screen is :walking(walk) | :notes(walk) and app.practice.queue.has(walk.passage) {
-    if ui.is_pressed(:char('x'), help: "set aside") { app.set_aside(plan) }
-  }
-
-  if app.screen is :walking(_) | :notes(_) | :finished {
-    if ui.is_pressed(:char('p'), help: "list") { app.open_list() }
-  }
-
-  if ui.is_pressed(:char('q'), help: "quit") { ui.quit() }
-}
-
-table change_of_help(current: help.Level) -> Str {
-  :route    => "less help"
-  :mark     => "off book"
-  :off_book => "help"
-}
-
 table help_name(level: help.Level) -> Str {
   :route    => "full (your way and your mark)"
   :mark     => "just your mark"
   :off_book => "off book"
-}
-
-table key_for(step: Step) -> (Key, Str) {
-  :stay  => (:char(' '), "stand")
-  :left  => (:left, "←")
-  :right => (:right, "→")
-  :up    => (:up, "↑")
-  :down  => (:down, "↓")
 }
 
 fn show_report(scene: Scene, warnings: [Warning]) {
@@ -249,7 +163,7 @@ fn show_walk(plan: Plan, app: App, walk: Walk) {
 
   if app.help.shown is :route {
     picture.trail = traffic.advice(plan.scene, staging, walk.role, walk.square, walk.step).squares
-    prompt.add(" · next: {step_name(walk.square, picture.trail.get(1) else walk.square)}")
+    prompt.add(" · next: {keys.step_name(walk.square, picture.trail.get(1) else walk.square)}")
   }
 
   show_heading(plan, app, walk)
@@ -280,11 +194,6 @@ fn show_cue(plan: Plan, walk: Walk, prompt: Str, columns: Size) {
       ui.text(prompt, style: Style { color: :yellow }, align: :right, width: :fill)
     })
   })
-}
-
-fn step_name(from: Square, to: Square) -> Str {
-  step = Step.all.first_where(each => from.after(each) == to) else panic("routes go by steps")
-  key_for(step).1
 }
 
 // `speaker` is given even off book, when the picture doesn't watch anyone.
