@@ -2,9 +2,10 @@
 import extra/term_ui as ui
 import extra/tui { Run, Style }
 import ./app { App }
-import ./floor_plan { Look, Picture }
+import ./floor_plan { Picture }
 import ./help
 import ./keys
+import ./legend
 import ./plan { Plan }
 import ./progress { Progress }
 import ./report { Warning }
@@ -18,8 +19,6 @@ import ./wording
 // The smallest window that she can practise in.
 const min_columns = 50
 const min_rows = 20
-
-const side_width = 26
 
 // How many rows of a speech are shown at once.
 const line_rows = 3
@@ -102,7 +101,7 @@ fn show_casting(scene: Scene, edit app: App) {
   ui.row(height: :fill, () => {
     figures = scene.cast.map(role => role.start)
     show_stage(scene, "The opening positions", Picture { figures, you: app.selected_role })
-    ui.panel("Which part is yours?", width: :fixed(side_width), () => {
+    ui.panel("Which part is yours?", width: :fixed(legend.width), () => {
       app.selected_role = ui.list("cast", scene.cast.size, app.selected_role, role => {
         ui.label(" {scene.cast[role].name}")
       })
@@ -171,7 +170,7 @@ fn show_walk(plan: Plan, app: App, walk: Walk) {
     is_repeat = app.help.standing_before is :troublesome
     title = plan.scene.passages[walk.passage].title + if is_repeat { ", again" } else { "" }
     show_stage(plan.scene, title, picture)
-    show_legend(plan.scene, picture, staging.cue.speaker)
+    legend.show(plan.scene, picture, staging.cue.speaker)
   })
 
   // The panel's border and padding take two columns on each side.
@@ -194,51 +193,6 @@ fn show_cue(plan: Plan, walk: Walk, prompt: Str, columns: Size) {
       ui.text(prompt, style: Style { color: :yellow }, align: :right, width: :fill)
     })
   })
-}
-
-// `speaker` is given even off book, when the picture doesn't watch anyone.
-fn show_legend(scene: Scene, picture: Picture, speaker: Size?) {
-  ui.panel("", width: :fixed(side_width), padding: (1, 0), () => {
-    ui.with_size((_, rows) => show_cast(scene, picture, speaker, rows))
-    if picture.mark is not none { legend_entry(floor_plan.your_mark, "your mark") }
-    if not picture.trail.is_empty() { legend_entry(floor_plan.your_way, "a way there") }
-    if picture.watched is some(watched) and watched != picture.you {
-      legend_entry(floor_plan.keep_clear, "hides the speaker")
-    }
-
-    if not scene.seats.is_empty() { legend_entry(floor_plan.listed_seat, "a listed seat") }
-  })
-}
-
-// If the cast doesn't fit, those whom she most needs to know come first, and the rest are counted.
-fn show_cast(scene: Scene, picture: Picture, speaker: Size?, rows: Size) {
-  var roles = List.filled_by(scene.cast.size, role => role)
-  if roles.size > rows {
-    groups = roles.map(role => {
-      if role == picture.you { return 0 }
-      if speaker == role { return 1 }
-      if floor_plan.is_numbered(scene, role) { 2 } else { 3 }
-    })
-
-    roles.sort_by(role => groups[role])
-    roles.truncate(max(rows - 1, 0))
-  }
-
-  for role in roles {
-    look = floor_plan.figure(scene, role, is_you: role == picture.you)
-    legend_entry(look, scene.cast[role].name + if picture.watched == role { " speaks" } else { "" })
-  }
-
-  if roles.size < scene.cast.size {
-    ui.label("and {scene.cast.size - roles.size} more", style: faint)
-  }
-}
-
-fn legend_entry(look: Look, meaning: Str) {
-  ui.styled_text(
-    [Run { text: look.text, style: look.style }, Run { text: " {meaning}" }],
-    wraps: false,
-  )
 }
 
 // Says at once how the step that she has just taken went.
@@ -277,7 +231,7 @@ fn show_notes(plan: Plan, edit app: App, walk: Walk) {
   show_heading(plan, app, walk)
   ui.row(height: :fill, () => {
     show_stage(plan.scene, stage_title, picture)
-    show_legend(plan.scene, picture, picture.watched)
+    legend.show(plan.scene, picture, picture.watched)
   })
 
   verdict = if walk.notes.is_empty() {
