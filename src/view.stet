@@ -10,15 +10,12 @@ import ./plan { Plan }
 import ./progress { Progress }
 import ./report { Warning }
 import ./scene { Passage, Scene }
+import ./small_window
 import ./staging { Staging }
 import ./styles { bad, bold, faint, good }
 import ./traffic
 import ./walk { Note, Walk }
 import ./wording
-
-// The smallest window that she can practise in.
-const min_columns = 50
-const min_rows = 20
 
 // How many rows of a speech are shown at once.
 const line_rows = 3
@@ -33,38 +30,16 @@ const max_dots = 30
 // `window` is the terminal's columns and rows. `ui.with_size` learns of a new size only after the
 // timers have run, by when a hold could have taken a step.
 pub fn show(plan: Plan, edit app: App, window: (Size, Size), is_saving: Bool) {
-  if window.0 < min_columns or window.1 < min_rows {
-    ask_for_room()
-    keep_scrolled(plan, app)
+  (columns, rows) = window
+  if small_window.is_too_small(columns, rows) {
+    small_window.ask_for_room()
+    small_window.keep_scrolled(app, (edit unseen, width) => show_screen(plan, edit unseen, width))
   } else {
-    show_screen(plan, edit app, window.0)
+    show_screen(plan, edit app, columns)
     if not is_saving { ui.label(wording.not_saving, style: bad) }
     keys.handle(plan, edit app)
-    keys.show_names(plan, app, window.0)
+    keys.show_names(plan, app, columns)
   }
-}
-
-// A widget forgets how far it was scrolled unless it's drawn, so this draws a copy of the screen in
-// no rows. A list scrolls to its selection, so the copy selects what's at the top already.
-fn keep_scrolled(plan: Plan, take unseen: App) {
-  unseen.selected_role = ui.visible_items("cast").0
-  unseen.selected_passage = ui.visible_items("choices").0
-  unseen.selected_note = ui.visible_items("notes").0
-  ui.column(
-    width: :fixed(min_columns),
-    height: :fixed(0),
-    () => show_screen(plan, edit unseen, min_columns),
-  )
-}
-
-// This takes every key but those that quit, redraw or suspend any program.
-fn ask_for_room() {
-  ui.text("Make the window at least {min_columns} by {min_rows}", style: bold)
-  ui.text("q quits", style: faint)
-  ui.intercept_keys(event => {
-    if event is :key(:char('q'), :plain) { ui.quit() }
-    event is not :key(:char('c' | 'l' | 'z'), :ctrl)
-  })
 }
 
 fn show_screen(plan: Plan, edit app: App, columns: Size) {
