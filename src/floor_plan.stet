@@ -1,5 +1,6 @@
 // Draws the stage from above, with whoever is on it.
 import unicode
+import extra/term_ui as ui
 import extra/tui { Color, Frame, Style }
 import ./scene { Scene }
 import ./sightline
@@ -52,7 +53,13 @@ fn visible(count: Int, set_count: Int, room: Int, focus: Int) -> (Int, Int) {
   (first, min(first + room, count))
 }
 
-pub fn draw(edit frame: Frame, scene: Scene, picture: Picture) {
+pub fn show(scene: Scene, title: Str, picture: Picture) {
+  ui.panel(title, width: :fill, () => {
+    ui.canvas((edit frame) => draw(edit frame, scene, picture))
+  })
+}
+
+fn draw(edit frame: Frame, scene: Scene, picture: Picture) {
   (columns, rows) = extent(scene)
   focus = picture.figures[picture.you]
   room_across = (frame.columns - margin) / square_width

@@ -3,25 +3,19 @@ import extra/term_ui as ui
 import extra/tui { Run, Style }
 import ./app { App }
 import ./floor_plan { Picture }
-import ./help
 import ./keys
 import ./legend
+import ./list_screens
 import ./plan { Plan }
-import ./progress { Progress }
-import ./report { Warning }
-import ./scene { Passage, Scene }
 import ./small_window
 import ./staging { Staging }
-import ./styles { bad, bold, faint, good }
+import ./styles { bad, bold, faint, good, scrollbar_width }
 import ./traffic
 import ./walk { Note, Walk }
 import ./wording
 
 // How many rows of a speech are shown at once.
 const line_rows = 3
-
-// What `ui.scroll` keeps for its scrollbar, whether or not it shows one.
-const scrollbar_width = 1
 
 // A cue with more steps than this isn't given a dot for each.
 const max_dots = 30
@@ -44,77 +38,13 @@ pub fn show(plan: Plan, edit app: App, window: (Size, Size), is_saving: Bool) {
 
 fn show_screen(plan: Plan, edit app: App, columns: Size) {
   match app.screen {
-    :report(warnings) => show_report(plan.scene, warnings)
-    :casting => show_casting(plan.scene, edit app)
-    :choosing(ticks) => show_choices(plan.scene, edit app, ticks, columns)
+    :report(warnings) => list_screens.show_report(plan.scene, warnings)
+    :casting => list_screens.show_casting(plan.scene, edit app)
+    :choosing(ticks) => list_screens.show_choices(plan.scene, edit app, ticks, columns)
     :walking(walk) => show_walk(plan, app, walk)
     :notes(walk) => show_notes(plan, edit app, walk)
-    :finished => show_finished(plan.scene, app)
+    :finished => list_screens.show_finished(plan.scene, app)
   }
-}
-
-table help_name(level: help.Level) -> Str {
-  :route    => "full (your way and your mark)"
-  :mark     => "just your mark"
-  :off_book => "off book"
-}
-
-fn show_report(scene: Scene, warnings: [Warning]) {
-  ui.label(scene.heading(), style: bold)
-  title =
-    "Before you start: {warnings.size.with_noun("thing", "things")} to take up with the director"
-  ui.panel(title, padding: (1, 0), () => {
-    ui.scroll_list("report", warnings.size, i => ui.row(gap: 1, () => {
-      ui.label("line {warnings[i].line_number}", style: faint, width: :fixed(10))
-      ui.text(warnings[i].message, width: :fill)
-    }))
-  })
-}
-
-fn show_casting(scene: Scene, edit app: App) {
-  ui.label(scene.heading(), style: bold)
-  ui.row(height: :fill, () => {
-    figures = scene.cast.map(role => role.start)
-    show_stage(scene, "The opening positions", Picture { figures, you: app.selected_role })
-    ui.panel("Which part is yours?", width: :fixed(legend.width), () => {
-      app.selected_role = ui.list("cast", scene.cast.size, app.selected_role, role => {
-        ui.label(" {scene.cast[role].name}")
-      })
-    })
-  })
-}
-
-fn show_choices(scene: Scene, edit app: App, ticks: [Bool], columns: Size) {
-  ui.label(scene.heading(), style: bold)
-  ui.panel("What will you practise?", () => {
-    app.selected_passage = ui.list("choices", ticks.size, app.selected_passage, i => {
-      // The panel's border takes a column on each side.
-      room = columns - 2 - scrollbar_width
-      show_choice(scene.passages[i], app.practice.progress[i], ticks[i], room)
-    })
-  })
-
-  ui.label("Your usual help: {help_name(app.help.usual)}")
-}
-
-// A standing that doesn't fit beside its title goes below it, in one piece.
-fn show_choice(passage: Passage, so_far: Progress, is_ticked: Bool, room: Int) {
-  box = if is_ticked { "[x]" } else { "[ ]" }
-  summary = wording.summary(passage, so_far)
-  fits = tui.display_width("{box} {summary}") <= room
-  ui.row(gap: 1, () => {
-    ui.label(box)
-    ui.text(
-      if fits { summary } else { "{passage.title}:\n{wording.standing(so_far)}" },
-      width: :fill,
-    )
-  })
-}
-
-fn show_stage(scene: Scene, title: Str, picture: Picture) {
-  ui.panel(title, width: :fill, () => {
-    ui.canvas((edit frame) => floor_plan.draw(edit frame, scene, picture))
-  })
 }
 
 fn show_heading(plan: Plan, app: App, walk: Walk) {
@@ -144,7 +74,7 @@ fn show_walk(plan: Plan, app: App, walk: Walk) {
   ui.row(height: :fill, () => {
     is_repeat = app.help.standing_before is :troublesome
     title = plan.scene.passages[walk.passage].title + if is_repeat { ", again" } else { "" }
-    show_stage(plan.scene, title, picture)
+    floor_plan.show(plan.scene, title, picture)
     legend.show(plan.scene, picture, staging.cue.speaker)
   })
 
@@ -205,7 +135,7 @@ fn show_notes(plan: Plan, edit app: App, walk: Walk) {
 
   show_heading(plan, app, walk)
   ui.row(height: :fill, () => {
-    show_stage(plan.scene, stage_title, picture)
+    floor_plan.show(plan.scene, stage_title, picture)
     legend.show(plan.scene, picture, picture.watched)
   })
 
@@ -226,17 +156,6 @@ fn show_notes(plan: Plan, edit app: App, walk: Walk) {
     app.selected_note = ui.list("notes", notes.size, app.selected_note, i => {
       note = notes[i]
       ui.text("Cue {note.cue + 1}, step {note.step}: {wording.note(plan, walk, note)}")
-    })
-  })
-}
-
-fn show_finished(scene: Scene, app: App) {
-  ui.label(scene.heading(), style: bold)
-  ui.panel("That's the end of practice", padding: (1, 0), () => {
-    ui.scroll_list("passages", scene.passages.size, i => {
-      progress = app.practice.progress[i]
-      style = if progress.standing is :learned { good } else { faint }
-      ui.text(wording.summary(scene.passages[i], progress), style: style)
     })
   })
 }
