@@ -3,12 +3,9 @@
 import time
 
 from keyboard import Terminal
+from squares import square
 
 KEY_SECONDS = 0.5
-
-
-def square(column, row):
-    return f"{'A' * (column // 26)}{chr(ord('A') + column % 26)}{row + 1}"
 
 
 def hall(title):
@@ -50,6 +47,10 @@ BLOCKS = {
     "the door is seen past him": ("U1", "U1", "A1"),
 }
 
+# She starts the walk and stands twice, so "100 steps to the cue" goes to 99 and then to 98. Only
+# what has changed is sure to be sent to the terminal, and from 99 to 98 that's just the "8".
+FIRST_KEYS = [("\r", "next:"), (" ", "99"), (" ", "8")]
+
 for block, (start, mark, her_mark) in BLOCKS.items():
     for line in ["Ann: Let me by.", "Bob: No.", "Cy: Hush.", "(Thunder)"]:
         cast = ["role Ann at C20", f"role Bob at {start}", "role Cy at B3"]
@@ -58,7 +59,6 @@ for block, (start, mark, her_mark) in BLOCKS.items():
         terminal.wait_for("quit")
         terminal.type("\r\r" if b"director" in terminal.output else "\r")
         terminal.wait_for("practise?")
-        answers = [("\r", "next:"), (" ", "99"), (" ", "8")]
-        times = [press(terminal, keys, answer) for keys, answer in answers]
+        times = [press(terminal, keys, answer) for keys, answer in FIRST_KEYS]
         print(f"{max(times):.2f} s when {block}, on {line}")
         terminal.quit()

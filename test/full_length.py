@@ -4,6 +4,7 @@ import random
 import time
 
 from keyboard import Terminal
+from squares import square
 
 COLUMNS, ROWS, ROLES, CUES = 52, 26, 30, 1500
 
@@ -18,8 +19,7 @@ for row in range(ROWS):
 
 
 def any_square():
-    column = chance.randrange(COLUMNS)
-    return f"{'A' * (column // 26)}{chr(ord('A') + column % 26)}{chance.randrange(1, ROWS, 2)}"
+    return square(chance.randrange(COLUMNS), chance.randrange(0, ROWS, 2))
 
 
 lines = ["title Pageant"] + ["|" + "".join(row) for row in drawing]
