@@ -117,16 +117,28 @@ fn Reader.read_role(edit self, rest: Str) {
   @positions.push(start)
 }
 
-// Splits "Nora at door" into the role and where it starts. Either name may hold an "at" of its own.
-fn Reader.newcomer(self, rest: Str) -> (Text, Text) {
-  parts = rest.split_text(" at ")
-  if parts.size < 2 { fail @mistake("write a role like this: role Nora at C4") }
-  for at in 1..parts.size {
-    position = parts[at..].join(" at ")
-    if @find_square(position) is not none { return (parts[..at].join(" at "), position) }
+// Each way to split `text` in two at a `link`, from the left. A name may hold an "at" or a "to" of
+// its own, so a line is split where that gives the longest name that's known already.
+fn splits(text: Str, link: Str) -> List<(Str, Str)> {
+  var found = List<(Str, Str)>(), start = 0
+  while text[start..].find_bytes(link) is some(offset) {
+    found.push((text[..start + offset], text[start + offset + link.size..]))
+    start += offset + link.size
   }
 
-  fail @not_a_square(parts[1..].join(" at "))
+  found
+}
+
+// Splits "Nora at door" into the role and where it starts. The role is new, so the known name is
+// the place's, and the first split has the longest.
+fn Reader.newcomer(self, rest: Str) -> (Text, Text) {
+  ways = splits(rest, " at ")
+  (_, longest) = ways.first() else fail @mistake("write a role like this: role Nora at C4")
+  for (name, position) in ways {
+    if @find_square(position) is not none { return (name, position) }
+  }
+
+  fail @not_a_square(longest)
 }
 
 fn Reader.read_passage(edit self, title: Str) {
@@ -150,14 +162,7 @@ fn Reader.read_cue(edit self, rest: Str) {
 
 fn Reader.speech(self, line: Str) -> (Size?, Text) {
   if line.starts_with("(") {
-    if is_unclosed_direction(line) {
-      fail @mistake("close the parenthesis, like this: cue 2 (A knock)")
-    }
-
-    if has_colon_outside_parentheses(line) {
-      fail @mistake("put the speaker first, like this: cue 4 Nora: (aside) Hello")
-    }
-
+    if direction_fault(line) is some(fault) { fail @mistake(fault.advice) }
     return (none, line)
   }
 
@@ -166,33 +171,30 @@ fn Reader.speech(self, line: Str) -> (Size?, Text) {
   (speaker, words.trim())
 }
 
-// What follows a speaker's colon is a speech, in which parentheses needn't match.
-fn is_unclosed_direction(line: Str) -> Bool {
-  var open_count = 0
+table DirectionFault | advice: Str {
+  has_speaker        | "put the speaker first, like this: cue 4 Nora: (aside) Hello"
+  unclosed           | "close the parenthesis, like this: cue 2 (A knock)"
+}
+
+// A colon outside the parentheses is a speaker's, and those in the speech after it needn't match.
+//
+// A stray ")" is allowed, and it doesn't close a later "(". But it leaves in doubt whether a later
+// colon is inside that "(", so the line is refused sooner than risk losing its speaker.
+fn direction_fault(line: Str) -> DirectionFault? {
+  var open_count = 0, stray_count = 0, has_doubtful_colon = false
   for symbol in line.chars {
     match symbol {
       '(' => open_count += 1
       ')' if open_count > 0 => open_count -= 1
-      ':' if open_count == 0 => return false
+      ')' => stray_count += 1
+      ':' if open_count == 0 => return :has_speaker
+      ':' if open_count <= stray_count => has_doubtful_colon = true
       else => {}
     }
   }
 
-  open_count > 0
-}
-
-fn has_colon_outside_parentheses(line: Str) -> Bool {
-  var depth = 0
-  for symbol in line.chars {
-    match symbol {
-      '(' => depth += 1
-      ')' => depth -= 1
-      ':' if depth <= 0 => return true
-      else => {}
-    }
-  }
-
-  false
+  if open_count > 0 { return :unclosed }
+  if has_doubtful_colon { :has_speaker } else { none }
 }
 
 fn Reader.read_move(edit self, rest: Str) {
@@ -208,17 +210,16 @@ fn Reader.read_move(edit self, rest: Str) {
   cues[cues.size - 1].marks[role] = mark
 }
 
-// Splits "Nora to door" into the role and where it goes. Either name may hold a "to" of its own.
+// Splits "Nora to door" into the role and where it goes. This goes by the role's name, and the last
+// split has the longest.
 fn Reader.mover(self, rest: Str) -> (Size, Text) {
-  parts = rest.split_text(" to ")
-  if parts.size < 2 { fail @mistake("write a move like this: move Nora to C4") }
-  for at in reverse 1..parts.size {
-    if @roles.get(unicode.name_key(parts[..at].join(" to "))) is some(role) {
-      return (role, parts[at..].join(" to "))
-    }
+  ways = splits(rest, " to ")
+  (shortest, _) = ways.first() else fail @mistake("write a move like this: move Nora to C4")
+  for (name, destination) in reverse ways {
+    if @roles.get(unicode.name_key(name)) is some(role) { return (role, destination) }
   }
 
-  fail @not_in_cast(parts[0])
+  fail @not_in_cast(shortest)
 }
 
 fn Reader.not_in_cast(self, name: Str) -> Mistake { @mistake("there's no role called \"{name}\"") }
