@@ -93,9 +93,7 @@ fn is_on_sightline(scene: Scene, picture: Picture, square: Square) -> Bool {
   speaker = picture.watched else return false
   speaker != picture.you
     and scene.stage.floor.has(square)
-    and scene.seats.any(
-      seat => sightline.hides(scene.stage, seat.square, picture.figures[speaker], square)
-    )
+    and sightline.hides_from_any_seat(scene, picture.figures[speaker], square)
 }
 
 pub fn figure(scene: Scene, role: Size, is_you: Bool) -> Look {

@@ -1,5 +1,6 @@
 // Who stands between a seat and a speaker. A sightline is the straight line from the middle of the
 // seat's square to the middle of the speaker's.
+import ./scene { Scene }
 import ./square { Square }
 import ./stage { Stage }
 
@@ -107,4 +108,8 @@ pub fn hides(stage: Stage, seat: Square, speaker: Square, square: Square) -> Boo
   square != speaker
     and crosses(seat, speaker, square)
     and not stage.walls.any(wall => is_stopped_by(stage, seat, speaker, wall))
+}
+
+pub fn hides_from_any_seat(scene: Scene, speaker: Square, square: Square) -> Bool {
+  scene.seats.any(seat => hides(scene.stage, seat.square, speaker, square))
 }

@@ -82,6 +82,9 @@ pub fn Staging.direct(stage: Stage, starts: [Square], cue: Cue) -> Staging {
   Staging { cue, needs: routes.map(route => route.steps()), steps, routes }
 }
 
+// Whether this cue gives a role a move. One to where it already is doesn't count.
+pub fn Staging.has_move(self, role: Size) -> Bool { @needs[role] > 0 }
+
 pub fn Staging.is_too_long(self, role: Size) -> Bool { @needs[role] > @cue.steps }
 
 // Where a role is after `step` steps of this cue.

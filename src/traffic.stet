@@ -3,7 +3,7 @@
 import ./judge { Stride }
 import ./route { Errand, Route, leads, quickest, shortest }
 import ./scene { Scene }
-import ./sightline { hides }
+import ./sightline { hides_from_any_seat }
 import ./square { Square }
 import ./staging { Staging, is_staged }
 
@@ -25,7 +25,7 @@ pub fn untangle(scene: Scene, edit staging: Staging) {
   // The speaker comes last, so that it's the others who give way if they can.
   movers = List
     .filled_by(staging.routes.size, role => role)
-    .filter(role => staging.needs[role] > 0)
+    .filter(role => staging.has_move(role))
     .sorted_by(role => staging.cue.speaker == role)
   var has_changed = true
   while has_changed {
@@ -143,9 +143,6 @@ fn is_clear(
   true
 }
 
-// Whether someone on `square` hides the speaker from any seat.
 fn is_hiding(scene: Scene, speaker: Square, square: Square, edit known: Hidings) -> Bool {
-  known.get_or_insert_by((speaker, square), () => {
-    scene.seats.any(seat => hides(scene.stage, seat.square, speaker, square))
-  })
+  known.get_or_insert_by((speaker, square), () => hides_from_any_seat(scene, speaker, square))
 }

@@ -1,6 +1,7 @@
 import random
 import ./model { Script }
 import ./samples { at, planned }
+import ./sightline { hides }
 
 // The squares of a role's route on the first cue.
 fn way(scene: Str, role: Size) -> Text {

@@ -98,12 +98,12 @@ pub fn Walk.take_step(edit self, plan: Plan, step: Step) {
 pub fn Walk.has_move(self, plan: Plan) -> Bool {
   claim result == @is_moved_on(plan, @cue)
 
-  need = plan.passages[@passage][@cue].needs[@role]
+  staging = plan.passages[@passage][@cue]
 
   // Standing still is a route of no steps.
-  spec mark = plan.passages[@passage][@cue].cue.marks[@role]
+  spec mark = staging.cue.marks[@role]
   prove route.leads(plan.scene.stage, route.Route { squares: [mark] }, mark, mark)
-  need > 0
+  staging.has_move(@role)
 }
 
 // In the scene as it's written, her mark on this line isn't where the director had her before it.

@@ -15,7 +15,7 @@ pub fn script_line(scene: Scene, cue: Cue) -> Text {
 // Where the director wants her on this cue.
 pub fn instruction(scene: Scene, staging: Staging, walk: Walk) -> Text {
   mark = staging.cue.marks[walk.role]
-  verb = if staging.needs[walk.role] == 0 and walk.square == mark { "Stay at" } else { "Go to" }
+  verb = if staging.has_move(walk.role) or walk.square != mark { "Go to" } else { "Stay at" }
   "{verb} {scene.describe(mark)}"
 }
 
