@@ -98,12 +98,12 @@ pub fn Walk.take_step(edit self, plan: Plan, step: Step) {
 pub fn Walk.has_move(self, plan: Plan) -> Bool {
   claim result == @is_moved_on(plan, @cue)
 
-  staging = plan.passages[@passage][@cue]
+  is_moved = plan.passages[@passage][@cue].has_move(@role)
 
   // Standing still is a route of no steps.
-  spec mark = staging.cue.marks[@role]
+  spec mark = plan.passages[@passage][@cue].cue.marks[@role]
   prove route.leads(plan.scene.stage, route.Route { squares: [mark] }, mark, mark)
-  staging.has_move(@role)
+  is_moved
 }
 
 // In the scene as it's written, her mark on this line isn't where the director had her before it.
