@@ -29,34 +29,36 @@ pub type App {
   // only when nothing is left.
   claim match @screen {
     :walking(walk) => @practice.queue.first() == walk.passage
-    :notes(walk) =>
-      @practice.queue.has(walk.passage) == (not walk.notes.is_empty() or @help.was_shown)
+    :notes(walk) => @practice.queue.has(walk.passage) == not is_clean_off_book(walk, @help)
     :finished => @practice.queue.is_empty()
     :report(_) | :casting | :choosing(_) => true
   }
-  // Unless she sets it aside or unticks it, a passage leaves practice only by a walk with no notes
-  // and no help.
+  // Unless she sets it aside or unticks it, a passage leaves practice only by a clean walk off
+  // book.
   claim every method except [set_aside] {
     every passage in old @practice.queue {
       @practice.queue.has(passage)
         or (old @screen is :choosing(ticks) and ticks.get(passage) == false)
-        or (@screen is :notes(walk)
-          and walk.passage == passage
-          and walk.notes.is_empty()
-          and not @help.was_shown)
+        or has_ended_cleanly_off_book(@screen, @help, passage)
     }
   }
-  // A passage becomes learned only as a walk of it ends with no notes, and no help at any point.
+  // A passage becomes learned only by such a walk.
   claim every method except [catch_up] {
     every passage, so_far in @practice.progress {
       so_far.standing is not :learned
         or (old @practice.progress).get(passage) == so_far
-        or (@screen is :notes(walk)
-          and walk.passage == passage
-          and walk.notes.is_empty()
-          and not @help.was_shown)
+        or has_ended_cleanly_off_book(@screen, @help, passage)
     }
   }
+
+// The walk has had no notes, and no help at any point.
+spec fn is_clean_off_book(walk: Walk, help: Help) -> Bool {
+  walk.notes.is_empty() and not help.was_shown
+}
+
+spec fn has_ended_cleanly_off_book(screen: Screen, help: Help, passage: Int) -> Bool {
+  screen is :notes(walk) and walk.passage == passage and is_clean_off_book(walk, help)
+}
 
 pub fn App.new(plan: Plan) -> App {
   // If there's anything to report, that comes first.
@@ -206,19 +208,24 @@ spec fn App.has_counted_step_since(self, earlier: App) -> Bool {
   @practice.progress == earlier.practice.progress and @practice.changes == earlier.practice.changes
 }
 
+// The walk of the first passage in `queue_before` has got as far as `walk`. If that's its end,
+// she's at its notes, and it goes to the back of the queue unless it was clean and off book.
+spec fn App.has_advanced_to(self, plan: Plan, walk: Walk, queue_before: [Size]) -> Bool {
+  passage = queue_before.first() else return false
+  written = plan.scene.passages.get(passage) else return false
+  if walk.cue != written.cues.size {
+    return @screen == :walking(walk) and @practice.queue == queue_before
+  }
+
+  @screen == :notes(walk)
+    and @practice.queue
+      == queue_before[1..] + if is_clean_off_book(walk, @help) { [] } else { [passage] }
+}
+
 pub fn App.take_step(edit self, plan: Plan, step: Step) {
-  // She takes the step that she asked for, and a walk that ends with any note or help goes to the
-  // back of the queue.
+  // She takes the step that she asked for.
   claim if old @screen is :walking(before) {
-    after = stepped(plan, before, step)
-    if after.cue == plan.scene.passages[before.passage].cues.size {
-      @screen == :notes(after)
-        and @practice.queue
-          == old @practice.queue[1..]
-            + if after.notes.is_empty() and not @help.was_shown { [] } else { [before.passage] }
-    } else {
-      @screen == :walking(after) and @practice.queue == old @practice.queue
-    }
+    @has_advanced_to(plan, stepped(plan, before, step), old @practice.queue)
   } else {
     @screen == old @screen and @practice == old @practice
   }
@@ -247,15 +254,11 @@ fn skipped(plan: Plan, take walk: Walk) -> Walk {
 
 // Goes straight to her next move, or to the end of the walk if she has none left.
 pub fn App.skip(edit self, plan: Plan) {
-  // It ends any hold, and a walk that it ends goes to the back of the queue, as one with help does.
+  // It ends any hold, and the walk counts as one with help.
   claim if (old self).can_skip(plan) and old @screen is :walking(before) {
-    after = skipped(plan, before)
     not @is_holding
-      and if after.cue == plan.scene.passages[before.passage].cues.size {
-        @screen == :notes(after) and @practice.queue == old @practice.queue[1..] + [before.passage]
-      } else {
-        @screen == :walking(after) and @practice.queue == old @practice.queue
-      }
+      and @help.was_shown
+      and @has_advanced_to(plan, skipped(plan, before), old @practice.queue)
   } else {
     self == old self
   }

@@ -29,7 +29,7 @@ pub fn collides(staging: Staging, stride: Stride, other: Size) -> Bool {
   other != stride.role and (stride.to == now or (stride.to == was and stride.from == now))
 }
 
-pub fn hides_speaker(scene: Scene, staging: Staging, stride: Stride, seat: Square) -> Bool {
+fn hides_speaker(scene: Scene, staging: Staging, stride: Stride, seat: Square) -> Bool {
   speaker = staging.cue.speaker else return false
   speaker != stride.role
     and hides(scene.stage, seat, staging.position(speaker, stride.number), stride.to)
@@ -47,42 +47,15 @@ pub fn faults(scene: Scene, staging: Staging, stride: Stride) -> List<Fault> {
       == (other < staging.routes.size and collides(staging, stride, other))
   }
 
+  // She's blamed for hiding exactly when someone else is speaking, and she's on the line to them
+  // from a listed seat.
   claim every seat: Size {
     result.has(:hid_speaker(seat))
       == (seat < scene.seats.size
-        and hides_speaker(scene, staging, stride, scene.seats[seat].square))
-  }
-
-  // She's never blamed for hiding unless someone else is speaking, and she's on the line to them
-  // from a listed seat.
-  claim every seat: Size {
-    if result.has(:hid_speaker(seat)) {
-      seat < scene.seats.size
         and staging.cue.speaker is some(speaker)
         and speaker != stride.role
-        and hides(
-          scene.stage,
-          scene.seats[seat].square,
-          staging.routes[speaker].at(stride.number),
-          stride.to,
-        )
-    }
-  }
-
-  // Nor does it go unnoticed when she does hide the speaker.
-  claim every index, seat in scene.seats {
-    if staging.cue.speaker is some(speaker) and speaker != stride.role {
-      if hides(scene.stage, seat.square, staging.routes[speaker].at(stride.number), stride.to) {
-        result.has(:hid_speaker(index))
-      }
-    }
-  }
-
-  // She never shares a square with someone without hearing of it.
-  claim every other, route in staging.routes {
-    if other != stride.role and route.at(stride.number) == stride.to {
-      result.has(:collided(other))
-    }
+        and staging.routes.get(speaker) is some(route)
+        and hides(scene.stage, scene.seats[seat].square, route.at(stride.number), stride.to))
   }
 
   var found = List<Fault>()

@@ -47,29 +47,13 @@ pub spec fn is_walled_off(stage: Stage, starts: [Square], cue: Cue) -> Bool {
 pub fn Staging.direct(stage: Stage, starts: [Square], cue: Cue) -> Staging {
   require starts.size == cue.marks.size
   claim if succeeds { result.cue == cue and is_staged(result, stage, starts) }
-
-  // A move is called too long exactly when no route at all fits its allotted steps.
   claim if succeeds {
-    every role, start in starts {
-      result.is_too_long(role) == not can_walk(stage, start, cue.marks[role], cue.steps)
-    }
+    every role, route in result.routes { route.steps() == result.needs[role] }
   }
 
   // A cue is refused only if someone has no way to their mark.
   claim if fails WalledOff { role } and stage.floor.has(starts[role]) {
     every route: Route { not leads(stage, route, starts[role], cue.marks[role]) }
-  }
-
-  // A move that isn't called too long really can be walked in its allotted steps.
-  claim if succeeds {
-    every role, route in result.routes {
-      leads(stage, route, starts[role], cue.marks[role])
-        and result.is_too_long(role) == (route.steps() > cue.steps)
-    }
-  }
-
-  claim if succeeds {
-    result.steps == cue.steps or any role in 0..starts.size { result.is_too_long(role) }
   }
 
   var routes = List<Route>(), steps = cue.steps
@@ -85,6 +69,7 @@ pub fn Staging.direct(stage: Stage, starts: [Square], cue: Cue) -> Staging {
 // Whether this cue gives a role a move. One to where it already is doesn't count.
 pub fn Staging.has_move(self, role: Size) -> Bool { @needs[role] > 0 }
 
+// plan.too_long_means_no_way_in_time proves that this is just when no route fits the cue.
 pub fn Staging.is_too_long(self, role: Size) -> Bool { @needs[role] > @cue.steps }
 
 // Where a role is after `step` steps of this cue.
@@ -103,7 +88,7 @@ pub fn Staging.settled_step(self) -> Size {
 
 // A detour starts where the role does, and goes over the floor to its mark in time for the cue.
 pub fn Staging.reroute(edit self, stage: ProofOnly<Stage>, role: Size, take route: Route) {
-  require role < @routes.size and route.steps() <= @steps and route.end() == @cue.marks[role]
+  require role < @routes.size
   proved require leads(stage, route, @routes[role].squares[0], @cue.marks[role])
   proved require route.steps() <= @steps
   claim self == Staging { ..old self, routes: (old @routes).with_item_at(role, route) }
