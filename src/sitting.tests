@@ -1,13 +1,38 @@
 import unix
 import server/scenarios { main_host, read_file_bytes, run_command, start_command, wait, write_file }
-import ./console { checklist, down, not_saving, off_book, right, up }
+import ./console { checklist, down, left, not_saving, off_book, right, up }
 import ./home {
   at_home, both_learned, learn_it_all, neither_walked, press, quit, record_path, reopened, sit,
 }
 import ./main
 import ./samples { knock, slow_tea, tea }
 
+const readme: Str = embed "../README.md"
+
 // What's remembered
+
+test "README.md's first rehearsal runs as it's shown" with scenarios {
+  shown = readme.cut_text("## A first rehearsal").1 else panic("it has that heading")
+  scene = shown.cut_text("Build the program").0.lines().filter(line => line.starts_with("    "))
+  summary = "Nora comes in: learned in 2 walks"
+  expect shown.contains("    {summary}\n")
+  at_home(scene.join("\n"), () => {
+    program = start_command("scene.txt", has_terminal: true)
+    for (keys, phrase) in [
+      ("", "Which part is yours?"),
+      ("\r", "[x] Nora comes in"),
+      ("\r", "Go to B3"),
+      (down + down + left, "On your mark"),
+      ("  ", "A clean walk"),
+      ("\r", "Off book"),
+      (down + down + left + "  ", "A clean walk"),
+    ] {
+      expect press(program, keys).contains(phrase)
+    }
+
+    expect quit(program) == [summary] and reopened() == ["[ ] {summary}"]
+  })
+}
 
 test "the next sitting carries on from where she left off, in her part only" with scenarios {
   at_home(tea, () => {
