@@ -26,29 +26,42 @@ data Binding { key: Key, name: Text, action: Action? }
 
 // A screen's keys. Those in `upper` are named first, in a row of their own if the window is narrow,
 // and `ui.key_help` names those in `lower`.
-data Keys { upper: List<Binding> = [], lower: List<Binding> }
+data Keys { upper: List<Binding>, lower: List<Binding>, upper_names: List<Run> }
+
+fn Keys.new(take upper: List<Binding>, take lower: List<Binding>) -> Keys {
+  Keys { upper_names: names(upper), upper, lower }
+}
 
 const set_aside_key = Binding { key: :char('x'), name: "set aside", action: :set_aside }
 const list_key = Binding { key: :char('p'), name: "list", action: :open_list }
 const quit_key = Binding { key: :char('q'), name: "quit", action: :quit }
 const go_on_key = Binding { key: :enter, name: "go on", action: :go_on }
 
-fn keys_for(plan: Plan, app: App) -> Keys {
+// These are constants, since the view runs several times for each key.
+const opening = Keys([], [go_on_key, quit_key])
+const list_with_tick = list_keys(all_name: "clear all")
+const list_with_no_tick = list_keys(all_name: "tick all")
+const walk_by_help = help.Level.all.map(shown => walk_keys(shown, can_skip: false))
+const skippable_walk_by_help = help.Level.all.map(shown => walk_keys(shown, can_skip: true))
+const notes_on_queued = Keys([], [go_on_key, set_aside_key, list_key, quit_key])
+const notes_on_learned = Keys([], [go_on_key, list_key, quit_key])
+const ending = Keys([], [list_key, quit_key])
+
+fn keys_for(plan: Plan, app: App) -> read Keys {
   match app.screen {
-    :report(_) | :casting => Keys { lower: [go_on_key, quit_key] }
-    :choosing(ticks) => list_keys(has_tick: ticks.has(true))
-    :walking(_) => walk_keys(app.help.shown, app.can_skip(plan))
-    :notes(walk) if app.practice.queue.has(walk.passage) => Keys {
-      lower: [go_on_key, set_aside_key, list_key, quit_key],
-    }
-    :notes(_) => Keys { lower: [go_on_key, list_key, quit_key] }
-    :finished => Keys { lower: [list_key, quit_key] }
+    :report(_) | :casting => opening
+    :choosing(ticks) if ticks.has(true) => list_with_tick
+    :choosing(_) => list_with_no_tick
+    :walking(_) if app.can_skip(plan) => skippable_walk_by_help[Int(app.help.shown)]
+    :walking(_) => walk_by_help[Int(app.help.shown)]
+    :notes(walk) if app.practice.queue.has(walk.passage) => notes_on_queued
+    :notes(_) => notes_on_learned
+    :finished => ending
   }
 }
 
-fn list_keys(has_tick: Bool) -> Keys {
-  all_name = if has_tick { "clear all" } else { "tick all" }
-  Keys {
+fn list_keys(all_name: Str) -> Keys {
+  Keys(
     upper: [
       Binding { key: :up, name: "choose", action: none },
       Binding { key: :down, name: "choose", action: none },
@@ -60,7 +73,7 @@ fn list_keys(has_tick: Bool) -> Keys {
       Binding { key: :enter, name: "practise", action: :go_on },
       quit_key,
     ],
-  }
+  )
 }
 
 fn walk_keys(shown: help.Level, can_skip: Bool) -> Keys {
@@ -71,7 +84,7 @@ fn walk_keys(shown: help.Level, can_skip: Bool) -> Keys {
   }
 
   help_key = Binding { key: :char('h'), name: change_of_help(shown), action: :change_help }
-  Keys { upper, lower: [help_key, set_aside_key, list_key, quit_key] }
+  Keys(upper, lower: [help_key, set_aside_key, list_key, quit_key])
 }
 
 table key_for(step: Step) -> Key {
@@ -95,15 +108,25 @@ table change_of_help(current: help.Level) -> Str {
 
 // Acts on the key that was pressed, or on the next beat of a hold.
 pub fn handle(plan: Plan, edit app: App) {
-  Keys { upper, lower } = keys_for(plan, app)
-  for binding in upper { bind(plan, edit app, binding, key_help: "") }
-  for binding in lower { bind(plan, edit app, binding, key_help: binding.name) }
+  if pressed(keys_for(plan, app)) is some(action) { perform(plan, edit app, action) }
   if app.is_holding and ui.every("hold", hold_pace) { app.keep_holding(plan) }
 }
 
-fn bind(plan: Plan, edit app: App, binding: Binding, key_help: Str) {
-  action = binding.action else return
-  if not ui.is_pressed(binding.key, help: key_help) { return }
+// This asks about every key, since that's how `ui.key_help` learns of them.
+fn pressed(keys: Keys) -> Action? {
+  var found: Action? = none
+  for binding in keys.upper {
+    if binding.action is not none and ui.is_pressed(binding.key) { found = binding.action }
+  }
+
+  for binding in keys.lower {
+    if ui.is_pressed(binding.key, help: binding.name) { found = binding.action }
+  }
+
+  found
+}
+
+fn perform(plan: Plan, edit app: App, action: Action) {
   match action {
     :step(step) => app.take_step(plan, step)
     :go_on => app.go_on(plan)
@@ -127,7 +150,7 @@ fn one_row_width(keys: Keys) -> Int {
 }
 
 pub fn show_names(plan: Plan, app: App, columns: Size) {
-  upper = names(keys_for(plan, app).upper)
+  upper = keys_for(plan, app).upper_names
   needed = if app.can_skip(plan) { row_width_with_skip } else { row_width }
   is_stacked = columns < needed and not upper.is_empty()
   if is_stacked { ui.styled_text(upper, wraps: false) }
